@@ -1,0 +1,17 @@
+// Times, speeds and depths are whole numbers of small units. That makes a conversion exact, so
+// rounding can never give two echoes the same depth. The ranges are as wide as 64 bits allow.
+
+pub const max_time = 200_000_000_000  // 200 s
+pub const max_speed = 40_000_000      // 40 km/s
+
+// A round-trip time, in nanoseconds.
+pub type Time = Int where 0 <= it <= max_time
+
+// A sound speed, in millimeters per second.
+pub type Speed = Int where 1 <= it <= max_speed
+
+// A depth below the surface, in the unit that makes it a Time times a Speed. That's half a
+// picometer, since the sound goes down and comes back.
+pub type Depth = Int where 0 <= it <= max_time * max_speed
+
+pub const depth_per_mm = 2_000_000_000

@@ -1,0 +1,64 @@
+// Stretches one recording from even times to even depths.
+must only panic explicitly
+
+import ./stack { Stack, depth_grows }
+import ./units { Depth, Time, max_time }
+
+// Echo strengths at the times start, start + step, and so on.
+pub data Recording { start: Time, step: Time, strengths: List<F32> }
+  where step > 0 and strengths.size > 0 and strengths.size - 1 <= (max_time - start) / step
+
+pub fn Recording.end(self) -> Time { @start + (@strengths.size - 1) * @step }
+
+// The depths of the output: first, first + step, and so on, as far as limit.
+pub data DepthAxis { first: Depth, step: Depth, limit: Depth } where step > 0 and first <= limit
+
+pub fn DepthAxis.count(self) -> Int {
+  claim @first + (result - 1) * @step <= @limit < @first + result * @step
+
+  (@limit - @first) / @step + 1
+}
+
+// Returns the strength at each depth of the axis, or none where nothing was recorded.
+pub fn resample(recording: Recording, stack: Stack, axis: DepthAxis) -> List<F32?> {
+  claim result.size == axis.count()
+  claim every i in 0..result.size {
+    (result[i] is not none) == is_recorded(recording, stack, axis.first + i * axis.step)
+  }
+
+  shallowest = stack.depth_at(recording.start)
+  deepest = stack.depth_at(recording.end())
+  var samples = List<F32?>()
+  for i in 0..axis.count() {
+    depth = axis.first + i * axis.step
+    if shallowest <= depth <= deepest {
+      time = stack.time_at(depth)
+      spec (layers, count) = (stack.layers, stack.layers.size)
+      proof if time < recording.start { depth_grows(layers, count, time + 1, recording.start) }
+      proof if time > recording.end() { depth_grows(layers, count, recording.end(), time) }
+      samples.push(recording.strength_at(time))
+    } else {
+      samples.push(none)
+    }
+  }
+
+  samples
+}
+
+spec fn is_recorded(recording: Recording, stack: Stack, depth: Int) -> Bool {
+  last_time = recording.start + (recording.strengths.size - 1) * recording.step
+  stack.true_depth(recording.start) <= depth <= stack.true_depth(last_time)
+}
+
+// Reads the straight line between the two samples around this time.
+fn Recording.strength_at(self, time: Int) -> F32 {
+  require @start <= time <= @end()
+
+  index = (time - @start) / @step
+  past = (time - @start) % @step
+  if past == 0 { return @strengths[index] }
+
+  // The difference of two F32s may not fit in one.
+  (before, after) = (F64(@strengths[index]), F64(@strengths[index + 1]))
+  F32(before + (after - before) * F64(past) / F64(@step))
+}

@@ -15,3 +15,22 @@ pub type Speed = Int where 1 <= it <= max_speed
 pub type Depth = Int where 0 <= it <= max_time * max_speed
 
 pub const depth_per_mm = 2_000_000_000
+
+// A distance east or north on the survey's map, in millimeters.
+pub type Coordinate = Int where -max_coordinate <= it <= max_coordinate
+
+const max_coordinate = 1_000_000_000_000
+
+pub data Position { x: Coordinate, y: Coordinate }
+
+// Writes a depth in meters, to the nearest millimeter.
+pub fn depth_text(depth: Depth) -> Text {
+  thousandths_text((depth + depth_per_mm / 2) / depth_per_mm)
+}
+
+type Thousandths = Decimal(3)
+
+fn thousandths_text(count: Int) -> Text { Thousandths.units(count).text().without_trailing_zeros() }
+
+expect depth_text(1200 * 1000 * depth_per_mm) == "1200"
+expect depth_text(2500 * depth_per_mm - 1) == "2.5"

@@ -1,10 +1,30 @@
-// Reads the numbers that people write, in meters and milliseconds, and checks their ranges.
-import ./units { Coordinate, Position, Time }
+// Reads the tables and numbers that people write, and checks their ranges.
+import csv
+import ./units { Coordinate, Position, Speed, Time }
 
 // A mistake in the input, in words for whoever wrote it.
 pub data Mistake { message: Text }
 
 pub fn mistake(message: Str) -> Mistake { Mistake { message } }
+
+pub fn Mistake.on_line(self, line: Int) -> Mistake { mistake("line {line}: {@message}") }
+
+// Calls `handle` with each row of a CSV table whose first line names its columns.
+pub fn each_row<Row: csv.Csv + Owned>(text: Str, handle: fn(Row) fails Mistake) fails Mistake {
+  {
+    var reader = csv.named_reader(text, ',')
+    while reader.next() {
+      row = reader.decode<Row>(csv.RecordOptions { trim_cells: true })
+      handle(row) catch e { fail e.on_line(reader.line) }
+    }
+  } catch e {
+    fail match e {
+      Mistake(found) => found
+      csv.ParseError(problem) => mistake("{problem}")
+      csv.RecordError(problem) => mistake("{problem}")
+    }
+  }
+}
 
 pub fn read_position(x: Str, y: Str) -> Position {
   Position { x: read_coordinate("x", x), y: read_coordinate("y", y) }
@@ -18,6 +38,12 @@ fn read_coordinate(name: Str, text: Str) -> Coordinate {
 pub fn read_time(name: Str, text: Str) -> Time {
   if scaled(text, 1e6) is some(ns) and Time.of(ns) is some(time) { return time }
   fail mistake("{name} must be from 0 to 200,000 ms, not \"{text}\"")
+}
+
+// The range holds every rock, and leaves out speeds that were written in km/s.
+pub fn read_speed(text: Str) -> Speed {
+  if scaled(text, 1e3) is some(speed) and 10_000 <= speed <= 20_000_000 { return speed }
+  fail mistake("speed must be from 10 to 20,000 m/s, not \"{text}\"")
 }
 
 // Reads a decimal number, as the nearest count of a unit that's `scale` times smaller.

@@ -23,6 +23,8 @@ const max_coordinate = 1_000_000_000_000
 
 pub data Position { x: Coordinate, y: Coordinate }
 
+pub fn Position.text(self) -> Text { "({thousandths_text(@x)}, {thousandths_text(@y)})" }
+
 // Writes a depth in meters, to the nearest millimeter.
 pub fn depth_text(depth: Depth) -> Text {
   thousandths_text((depth + depth_per_mm / 2) / depth_per_mm)

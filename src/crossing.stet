@@ -1,0 +1,73 @@
+// Finds and settles layer tops that cross each other.
+import ./grid { Column }
+import ./stack { Layer, is_stacked }
+import ./units { Time }
+
+// A layer's top is `overlap` earlier than that of layer `above`, which should lie over it.
+pub data Crossing { above: Size, overlap: Time }
+
+spec fn describes(crossing: Crossing?, column: [Layer], lower: Int) -> Bool {
+  if not (0 <= lower < column.size) { return false }
+  match crossing {
+    some(found) => found.above < lower
+      and found.overlap > 0
+      and column[found.above].top == column[lower].top + found.overlap
+    none => every upper in 0..lower { column[upper].top <= column[lower].top }
+  }
+}
+
+// Returns each layer's largest crossing, or none if its top is in order.
+pub fn find(column: Column) -> List<Crossing?> {
+  claim result.size == column.size
+  claim every lower in 0..column.size { describes(result[lower], column, lower) }
+
+  var crossings = List<Crossing?>(), latest = 0
+  for i, layer in column {
+    invariant crossings.size == i and 0 <= latest <= max(i - 1, 0)
+    invariant every upper in 0..i { column[upper].top <= column[latest].top }
+    invariant every lower in 0..i { describes(crossings[lower], column, lower) }
+
+    if layer.top < column[latest].top {
+      crossings.push(Crossing { above: latest, overlap: column[latest].top - layer.top })
+    } else {
+      crossings.push(none)
+      latest = i
+    }
+  }
+
+  crossings
+}
+
+// Lowers each crossed top to the latest top above it. So younger rock cuts into older, as erosion
+// does, and the layers between the two thin to nothing.
+pub fn settle(column: Column) -> List<Layer> {
+  claim is_stacked(result) and result.size == column.size
+  claim every i in 0..column.size { result[i].speed == column[i].speed }
+  claim every i in 1..column.size { result[i].top == max(column[i].top, result[i - 1].top) }
+
+  var layers = List<Layer>(), latest: Time = 0
+  for done, layer in column {
+    invariant layers.size == done and latest == if done == 0 { 0 } else { layers[done - 1].top }
+    invariant done == 0 or is_stacked(layers)
+
+    latest = max(latest, layer.top)
+    layers.push(Layer { top: latest, speed: layer.speed })
+  }
+
+  layers
+}
+
+fn column_of(tops: [Time]) -> Column { tops.map(top => Layer { top, speed: 1 }) }
+
+test "tops that only touch don't cross" {
+  column = column_of([0, 0, 5, 5, 9])
+  expect find(column).all(found => found is none)
+  expect settle(column) == column
+}
+
+test "a top that cuts through several layers crosses each of them" {
+  column = column_of([0, 8, 3, 5, 9])
+  expect find(column)
+    == [none, none, Crossing { above: 1, overlap: 5 }, Crossing { above: 1, overlap: 3 }, none]
+  expect settle(column) == column_of([0, 8, 8, 8, 9])
+}

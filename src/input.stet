@@ -1,11 +1,13 @@
 // Reads the tables and numbers that people write, and checks their ranges.
 import csv
-import ./units { Coordinate, Position, Speed, Time }
+import ./units { Coordinate, Depth, Position, Speed, Time, depth_per_mm }
 
 // A mistake in the input, in words for whoever wrote it.
 pub data Mistake { message: Text }
 
 pub fn mistake(message: Str) -> Mistake { Mistake { message } }
+
+pub fn Mistake.in_file(self, name: Str) -> Mistake { mistake("{name}: {@message}") }
 
 pub fn Mistake.on_line(self, line: Int) -> Mistake { mistake("line {line}: {@message}") }
 
@@ -38,6 +40,11 @@ fn read_coordinate(name: Str, text: Str) -> Coordinate {
 pub fn read_time(name: Str, text: Str) -> Time {
   if scaled(text, 1e6) is some(ns) and Time.of(ns) is some(time) { return time }
   fail mistake("{name} must be from 0 to 200,000 ms, not \"{text}\"")
+}
+
+pub fn read_depth(name: Str, text: Str) -> Depth {
+  if scaled(text, 1e3) is some(mm) and 0 <= mm <= 4_000_000_000 { return mm * depth_per_mm }
+  fail mistake("{name} must be from 0 to 4,000,000 m, not \"{text}\"")
 }
 
 // The range holds every rock, and leaves out speeds that were written in km/s.

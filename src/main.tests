@@ -1,0 +1,88 @@
+// These tests run the real main on a simulated machine.
+import server/scenarios { CommandResult, run_command, start_command, write_file }
+
+// A fast wedge of chalk, which thins to nothing at x = 0.
+const wedge = """
+  x,y,layer,top_ms,speed
+  0,0,clay,0,2000
+  0,0,chalk,8,4000
+  0,0,shale,8,2000
+  100,0,clay,0,2000
+  100,0,chalk,4,4000
+  100,0,shale,12,2000
+  """
+
+const convert = "--grid wedge.csv --step 4 --to 24"
+
+// Each sample is its own time, so the output shows the time that each depth came from.
+fn ramp(header: Str) -> Text { "{header},0,4,0,4,8,12,16\n" }
+
+fn with_tool(scene: fn()) {
+  scenarios.run(main, autostart: false, files: [("wedge.csv", wedge)], scene)
+}
+
+fn refusal(message: Str) -> CommandResult {
+  CommandResult { exit_code: 2, stderr: "time2depth: {message}\n" }
+}
+
+test "each trace is stretched through the layers at its own position" with scenarios {
+  input = ramp("a,0,0") + "\n" + ramp("b,50.0,0") + ramp("c,1e2,0") + "short,0,0,4,4,7,9"
+  expected = """
+    a,0,0,0,4,0,4,8,12,16,,
+    b,50.0,0,0,4,0,4,7,9,12,16,
+    c,1e2,0,0,4,0,4,6,8,10,12,16
+    short,0,0,0,4,,7,9,,,,
+
+    """
+
+  with_tool(() => {
+    write_file("in.csv", input.replace("\n", "\r\n"))
+    expect run_command(convert, input: input) == CommandResult { stdout: expected }
+    expect run_command("{convert} in.csv") == CommandResult { stdout: expected }
+    expect run_command(convert) == CommandResult {}
+  })
+}
+
+test "the output can begin below the surface" with scenarios {
+  with_tool(() => {
+    expect run_command("--grid wedge.csv --from 15 --step 0.5 --to 16.7", input: ramp("a,0,0"))
+      == CommandResult { stdout: "a,0,0,15,0.5,15,15.5,16,\n" }
+  })
+}
+
+test "a bad trace stops the run, after the traces before it" with scenarios {
+  with_tool(() => {
+    expect run_command(convert, input: ramp("a,0,0") + "\nb,0,0,0,4,?\n" + ramp("c,0,0"))
+      == CommandResult {
+        ..refusal(`standard input: line 3: sample 1 must be a 32-bit float, not "?"`),
+        stdout: "a,0,0,0,4,0,4,8,12,16,,\n",
+      }
+
+    expect run_command(convert, input: [0xff])
+      == refusal("standard input: line 1: the line isn't UTF-8")
+  })
+}
+
+test "bad options and files are refused" with scenarios {
+  with_tool(() => {
+    write_file("empty.csv", "x,y,layer,top_ms,speed")
+    for (arguments, message) in [
+      ("--grid wedge.csv --step 0 --to 5", "--step must be at least 0.001 m"),
+      ("--grid wedge.csv --step 1 --to 5km", `--to must be from 0 to 4,000,000 m, not "5km"`),
+      ("{convert} --from 25", "--to is above --from"),
+      ("{convert} missing.csv", "missing.csv: no such file or folder"),
+      ("--grid empty.csv --step 1 --to 5", "empty.csv: the grid has no layers"),
+    ] {
+      expect run_command(arguments) == refusal(message)
+    }
+  })
+}
+
+test "a reader that goes away ends the tool with 141" with scenarios {
+  with_tool(() => {
+    write_file("in.csv", ramp("a,0,0"))
+    process = start_command("{convert} in.csv")
+    process.close_output()
+    expect process.wait_for_exit(1m) == 141
+  })
+}

@@ -61,6 +61,19 @@ fn node_at(position: Position, names: [Text], layers: Map<(Position, Text), Laye
   node
 }
 
+pub fn Grid.node_positions(self) -> List<Position> {
+  @xs.flat_map(x => @ys.map(y => Position { x, y }))
+}
+
+pub fn Grid.covers(self, position: Position) -> Bool {
+  spans(@xs, position.x) and spans(@ys, position.y)
+}
+
+// A grid with a single line says that the layers don't vary in that direction.
+fn spans(lines: [Coordinate], at: Coordinate) -> Bool {
+  lines.size == 1 or lines[0] <= at <= lines[lines.size - 1]
+}
+
 // Blends the four nodes around a position. Outside the grid, this gives the nearest edge.
 pub fn Grid.column_at(self, position: Position) -> Column {
   across = locate(@xs, position.x)

@@ -8,9 +8,11 @@ import ./input { Mistake, mistake }
 import ./resample { DepthAxis }
 import ./stack { Stack }
 import ./traces { Trace }
+import ./warnings { Tally }
 
 // Stretches seismic traces from echo time to depth, and writes them to standard output.
 // Each line of TRACES, or of standard input, is id,x,y,start_ms,step_ms and then the samples.
+// The exit code is 1 if the output is complete but there were warnings, and 2 if it's incomplete.
 data Options {
   traces: cli.FileOrDash?,
   grid: cli.File,    // the layers, as CSV with the columns x, y, layer, top_ms and speed
@@ -52,20 +54,30 @@ fn each_trace(file: cli.FileOrDash?, handle: fn(Trace) fails io.Error) {
   }
 }
 
-fn run(options: Options) {
+// Returns how many warnings it gave.
+fn run(options: Options) -> Int {
   axis = options.axis()
   layers = read_grid(options.grid)
+  before_traces = warnings.about_grid(layers)
+  for warning in before_traces { report("warning: {warning}") }
+
+  var tally = Tally.new("trace")
   io.with_stdout(print => each_trace(options.traces, trace => {
+    tally.inspect(layers, trace.position, trace.id)
     stack = Stack.new(crossing.settle(layers.column_at(trace.position)))
     print(traces.depth_line(trace, axis, resample.resample(trace.recording, stack, axis)))
   }))
+
+  after_traces = tally.lines(layers)
+  for warning in after_traces { report("warning: {warning}") }
+  before_traces.size + after_traces.size
 }
 
 fn report(message: Str) { Log.line("time2depth: {system.unquoted_line(message)}") }
 
 fn main() -> u8 {
   options = cli.read<Options>("time2depth") catch e { return cli.report(e) }
-  run(options) catch e {
+  warning_count = run(options) catch e {
     match e {
       Mistake(found) => report(found.message)
       io.Error(problem) => report("{problem.unquoted()}")
@@ -74,5 +86,5 @@ fn main() -> u8 {
     return 2
   }
 
-  0
+  if warning_count > 0 { 1 } else { 0 }
 }

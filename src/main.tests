@@ -50,6 +50,45 @@ test "the output can begin below the surface" with scenarios {
   })
 }
 
+test "crossed tops are reported, and the layer between them thins to nothing" with scenarios {
+  with_tool(() => {
+    write_file("wedge.csv", wedge.replace("0,0,shale,8,", "0,0,shale,0,"))
+    input = ramp("a,25,0") + ramp("b,10,0") + ramp("touching,50,0")
+    expect run_command(convert, input: input) == CommandResult {
+      exit_code: 1,
+      stdout: """
+        a,25,0,0,4,0,4,8,12,16,,
+        b,10,0,0,4,0,4,8,12,16,,
+        touching,50,0,0,4,0,4,8,12,16,,
+
+        """,
+      stderr: """
+        time2depth: warning: the top of shale crosses above the top of chalk at 1 grid node, by up to 8 ms at (0, 0)
+        time2depth: warning: the top of shale crosses above the top of chalk at 2 traces, by up to 6.4 ms at b
+
+        """,
+    }
+  })
+}
+
+test "traces outside the grid are reported" with scenarios {
+  with_tool(() => {
+    // The wedge has only one y, so it has no outside in that direction.
+    input = ramp("a,100,77") + ramp("b,100.001,0") + ramp("c,-1,0")
+    expect run_command(convert, input: input) == CommandResult {
+      exit_code: 1,
+      stdout: """
+        a,100,77,0,4,0,4,6,8,10,12,16
+        b,100.001,0,0,4,0,4,6,8,10,12,16
+        c,-1,0,0,4,0,4,8,12,16,,
+
+        """,
+      stderr: "time2depth: warning: the grid's nearest edge was used for 2 traces outside it, "
+        + "starting with b\n",
+    }
+  })
+}
+
 test "a bad trace stops the run, after the traces before it" with scenarios {
   with_tool(() => {
     expect run_command(convert, input: ramp("a,0,0") + "\nb,0,0,0,4,?\n" + ramp("c,0,0"))

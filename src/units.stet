@@ -30,7 +30,11 @@ pub fn depth_text(depth: Depth) -> Text {
   thousandths_text((depth + depth_per_mm / 2) / depth_per_mm)
 }
 
+// Writes a time in milliseconds.
+pub fn time_text(time: Time) -> Text { Millionths.units(time).text().without_trailing_zeros() }
+
 type Thousandths = Decimal(3)
+type Millionths = Decimal(6)
 
 fn thousandths_text(count: Int) -> Text { Thousandths.units(count).text().without_trailing_zeros() }
 

@@ -1,6 +1,6 @@
 // Reads the tables and numbers that people write, and checks their ranges.
 import csv
-import ./units { Coordinate, Depth, Position, Speed, Time, depth_per_mm }
+import ./units { Coordinate, Depth, Distance, Position, Speed, Time, depth_per_mm }
 
 // A mistake in the input, in words for whoever wrote it.
 pub data Mistake { message: Text }
@@ -42,10 +42,12 @@ pub fn read_time(name: Str, text: Str) -> Time {
   fail mistake("{name} must be from 0 to 200,000 ms, not \"{text}\"")
 }
 
-pub fn read_depth(name: Str, text: Str) -> Depth {
-  if scaled(text, 1e3) is some(mm) and 0 <= mm <= 4_000_000_000 { return mm * depth_per_mm }
+pub fn read_distance(name: Str, text: Str) -> Distance {
+  if scaled(text, 1e3) is some(mm) and Distance.of(mm) is some(distance) { return distance }
   fail mistake("{name} must be from 0 to 4,000,000 m, not \"{text}\"")
 }
+
+pub fn read_depth(name: Str, text: Str) -> Depth { read_distance(name, text) * depth_per_mm }
 
 // The range holds every rock, and leaves out speeds that were written in km/s.
 pub fn read_speed(text: Str) -> Speed {

@@ -16,6 +16,9 @@ pub type Depth = Int where 0 <= it <= max_time * max_speed
 
 pub const depth_per_mm = 2_000_000_000
 
+// A length in millimeters, up to the greatest Depth.
+pub type Distance = Int where 0 <= it <= max_time * max_speed / depth_per_mm
+
 // A distance east or north on the survey's map, in millimeters.
 pub type Coordinate = Int where -max_coordinate <= it <= max_coordinate
 

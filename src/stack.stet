@@ -26,7 +26,7 @@ pub spec fn depth_through(layers: [Layer], count: Int, time: Int) -> Int {
     + time_inside(layers, count - 1, time) * layers[count - 1].speed
 }
 
-pub type Stack { pub readonly layers: List<Layer>, top_depths: List<Depth> }
+pub type Stack { pub readonly layers: List<Layer>, pub readonly top_depths: List<Depth> }
   claim is_stacked(@layers) and @top_depths.size == @layers.size and @top_depths[0] == 0
   claim every i in 1..@layers.size {
     @top_depths[i]

@@ -1,14 +1,14 @@
-// The command: it reads the grid, and then converts the traces one line at a time.
+// The command: it reads the grid and the wells, and then converts the traces one line at a time.
 import cli
 import io
 import system
-import ./crossing
-import ./grid { Grid }
+import ./grid
 import ./input { Mistake, mistake }
 import ./resample { DepthAxis }
-import ./stack { Stack }
+import ./survey { Survey }
 import ./traces { Trace }
 import ./warnings { Tally }
+import ./wells
 
 // Stretches seismic traces from echo time to depth, and writes them to standard output.
 // Each line of TRACES, or of standard input, is id,x,y,start_ms,step_ms and then the samples.
@@ -19,13 +19,16 @@ data Options {
   step: Text,        // the distance between output samples
   from: Text = "0",  // the first depth
   to: Text,          // the greatest depth
-}
+  wells: cli.File?,  // known depths, as CSV with the columns well, x, y, layer and top_m
+  radius: Text?,     // how far from a well its depths have an effect
+} where (wells is none) == (radius is none), "--wells and --radius go together"
 
 Options is cli.Cli {
   traces as "TRACES"
   step as "--step METERS"
   from as "--from METERS"
   to as "--to METERS"
+  radius as "--radius METERS"
 }
 
 fn Options.axis(self) -> DepthAxis {
@@ -37,9 +40,19 @@ fn Options.axis(self) -> DepthAxis {
   DepthAxis { first, step, limit }
 }
 
-fn read_grid(file: cli.File) -> Grid {
+fn read_survey(options: Options) -> Survey {
+  layers = read_table(options.grid, text => grid.read(text))
+  (some(file), some(meters)) = (options.wells, options.radius) else return Survey.new(layers, [], 0)
+
+  radius = input.read_distance("--radius", meters)
+  if radius == 0 { fail mistake("--radius must be at least 0.001 m") }
+  drilled = read_table(file, text => wells.read(text, layers.names))
+  Survey.new(layers, drilled, radius)
+}
+
+fn read_table<T: Owned>(file: cli.File, parse: fn(Str) -> T fails Mistake) -> T {
   text = io.read_text(file.path())
-  grid.read(text) catch e { fail e.in_file(file.text()) }
+  parse(text) catch e { fail e.in_file(file.text()) }
 }
 
 // Holds only one trace at a time, so a survey can be larger than memory.
@@ -57,20 +70,19 @@ fn each_trace(file: cli.FileOrDash?, handle: fn(Trace) fails io.Error) {
 // Returns how many warnings it gave.
 fn run(options: Options) -> Int {
   axis = options.axis()
-  layers = read_grid(options.grid)
-  before_traces = warnings.about_grid(layers)
-  for warning in before_traces { report("warning: {warning}") }
+  model = read_survey(options)
+  for warning in model.warnings { report("warning: {warning}") }
 
   var tally = Tally.new("trace")
   io.with_stdout(print => each_trace(options.traces, trace => {
-    tally.inspect(layers, trace.position, trace.id)
-    stack = Stack.new(crossing.settle(layers.column_at(trace.position)))
+    tally.inspect(model.grid, trace.position, trace.id)
+    stack = model.stack_at(trace.position)
     print(traces.depth_line(trace, axis, resample.resample(trace.recording, stack, axis)))
   }))
 
-  after_traces = tally.lines(layers)
+  after_traces = tally.lines(model.grid)
   for warning in after_traces { report("warning: {warning}") }
-  before_traces.size + after_traces.size
+  model.warnings.size + after_traces.size
 }
 
 fn report(message: Str) { Log.line("time2depth: {system.unquoted_line(message)}") }

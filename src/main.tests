@@ -89,6 +89,28 @@ test "traces outside the grid are reported" with scenarios {
   })
 }
 
+test "a well moves the traces near it, and a top that it can't fit is reported" with scenarios {
+  with_tool(() => {
+    wells = "well,x,y,layer,top_m\nW,100,0,chalk,8\n"
+    command = "{convert} --wells wells.csv --radius 50"
+    input = ramp("at,100,0") + ramp("far,50,0")
+    stdout = "at,100,0,0,4,0,2,4,6,8,10,12\nfar,50,0,0,4,0,4,7,9,12,16,\n"
+    write_file("wells.csv", wells)
+    expect run_command(command, input: input) == CommandResult { stdout }
+
+    write_file("wells.csv", wells + "W,100,0,shale,7.5\nV,300,0,chalk,4")
+    expect run_command(command, input: input) == CommandResult {
+      exit_code: 1,
+      stdout,
+      stderr: """
+        time2depth: warning: the top of shale in well W was left out: it's at 7.5 m where the grid has 20 m, and half to twice the speeds above it can't fit that
+        time2depth: warning: the grid's nearest edge was used for 1 well outside it, starting with V
+
+        """,
+    }
+  })
+}
+
 test "a bad trace stops the run, after the traces before it" with scenarios {
   with_tool(() => {
     expect run_command(convert, input: ramp("a,0,0") + "\nb,0,0,0,4,?\n" + ramp("c,0,0"))
@@ -109,11 +131,19 @@ test "bad options and files are refused" with scenarios {
       ("--grid wedge.csv --step 0 --to 5", "--step must be at least 0.001 m"),
       ("--grid wedge.csv --step 1 --to 5km", `--to must be from 0 to 4,000,000 m, not "5km"`),
       ("{convert} --from 25", "--to is above --from"),
+      ("{convert} --wells wedge.csv --radius 0", "--radius must be at least 0.001 m"),
+      (
+        "{convert} --wells wedge.csv --radius 9",
+        "wedge.csv: well: there's no column with this name (no field matches 'top_ms' or 'speed'), on line 2",
+      ),
       ("{convert} missing.csv", "missing.csv: no such file or folder"),
       ("--grid empty.csv --step 1 --to 5", "empty.csv: the grid has no layers"),
     ] {
       expect run_command(arguments) == refusal(message)
     }
+
+    lone = run_command("{convert} --wells wedge.csv")
+    expect lone.exit_code == 2 and lone.stderr.contains("--wells and --radius go together")
   })
 }
 

@@ -1,0 +1,43 @@
+// The grid and the wells together, which give the stack of layers at any position.
+import ./crossing
+import ./grid { Grid }
+import ./stack { Stack }
+import ./ties { Tie, Ties }
+import ./units { Distance, Position, depth_text }
+import ./warnings { Tally }
+import ./wells { Well }
+
+// `warnings` are those about the grid and the wells, which are known before any trace is read.
+pub type Survey { pub readonly grid: Grid, ties: Ties, pub readonly warnings: List<Text> }
+
+pub fn Survey.new(take layers: Grid, drilled: [Well], radius: Distance) -> Survey {
+  var lines = warnings.about_grid(layers), tally = Tally.new("well"), all = List<Tie>()
+  for well in drilled {
+    tally.inspect(layers, well.position, well.name)
+    stack = untied_stack(layers, well.position)
+    tie = Tie.new(well, stack)
+    for layer in tie.misfits {
+      lines.push(misfit_warning(well, layers.names[layer], layer, stack))
+    }
+
+    all.push(tie)
+  }
+
+  lines.append(tally.lines(layers))
+  Survey { grid: layers, ties: Ties { all, radius }, warnings: lines }
+}
+
+pub fn Survey.stack_at(self, position: Position) -> Stack {
+  @ties.adjust(untied_stack(@grid, position), position)
+}
+
+fn untied_stack(layers: Grid, position: Position) -> Stack {
+  Stack.new(crossing.settle(layers.column_at(position)))
+}
+
+fn misfit_warning(well: Well, name: Str, layer: Int, stack: Stack) -> Text {
+  depth = well.tops[layer] else panic("only a top that the well gives can be a misfit")
+  "the top of {name} in well {well.name} was left out: it's at {depth_text(depth)} m where the "
+    + "grid has {depth_text(stack.top_depths[layer])} m, and half to twice the speeds above it "
+    + "can't fit that"
+}

@@ -2,9 +2,11 @@
 import cli
 import io
 import system
+import ./boundaries
 import ./grid
 import ./input { Mistake, mistake }
 import ./resample { DepthAxis }
+import ./stack { Stack }
 import ./survey { Survey }
 import ./traces { Trace }
 import ./warnings { Tally }
@@ -15,12 +17,13 @@ import ./wells
 // The exit code is 1 if the output is complete but there were warnings, and 2 if it's incomplete.
 data Options {
   traces: cli.FileOrDash?,
-  grid: cli.File,    // the layers, as CSV with the columns x, y, layer, top_ms and speed
-  step: Text,        // the distance between output samples
-  from: Text = "0",  // the first depth
-  to: Text,          // the greatest depth
-  wells: cli.File?,  // known depths, as CSV with the columns well, x, y, layer and top_m
-  radius: Text?,     // how far from a well its depths have an effect
+  grid: cli.File,         // the layers, as CSV with the columns x, y, layer, top_ms and speed
+  step: Text,             // the distance between output samples
+  from: Text = "0",       // the first depth
+  to: Text,               // the greatest depth
+  wells: cli.File?,       // known depths, as CSV with the columns well, x, y, layer and top_m
+  radius: Text?,          // how far from a well its depths have an effect
+  boundaries: cli.File?,  // where to write the layer tops under each trace, as CSV
 } where (wells is none) == (radius is none), "--wells and --radius go together"
 
 Options is cli.Cli {
@@ -67,22 +70,60 @@ fn each_trace(file: cli.FileOrDash?, handle: fn(Trace) fails io.Error) {
   }
 }
 
+// Prints each trace in depth, and passes it to `note` with its layers. Returns the warnings.
+fn convert_traces(
+  file: cli.FileOrDash?,
+  model: Survey,
+  axis: DepthAxis,
+  note: fn(Trace, Stack) fails io.Error,
+) -> List<Text> {
+  var tally = Tally.new("trace")
+  io.with_stdout(print => each_trace(file, trace => {
+    tally.inspect(model.grid, trace.position, trace.id)
+    stack = model.stack_at(trace.position)
+    print(traces.depth_line(trace, axis, resample.resample(trace.recording, stack, axis)))
+    note(trace, stack)
+  }))
+
+  tally.lines(model.grid)
+}
+
+fn refuse_to_overwrite(options: Options, out: cli.File) {
+  for file in [options.grid, options.wells, options.traces?.file()] {
+    if file is some(named) and io.is_same_file(named.path(), out.path()) {
+      fail mistake("--boundaries would overwrite {named.text()}")
+    }
+  }
+
+  // A terminal or a pipe can be shared, but saving over a redirected file would lose traces.
+  if io.stat(out.path())?.kind == :file
+      and (io.is_same_file("/dev/stdin", out.path())
+        or io.is_same_file("/dev/stdout", out.path())) {
+    fail mistake("--boundaries would overwrite standard input or output")
+  }
+}
+
 // Returns how many warnings it gave.
 fn run(options: Options) -> Int {
   axis = options.axis()
   model = read_survey(options)
   for warning in model.warnings { report("warning: {warning}") }
 
-  var tally = Tally.new("trace")
-  io.with_stdout(print => each_trace(options.traces, trace => {
-    tally.inspect(model.grid, trace.position, trace.id)
-    stack = model.stack_at(trace.position)
-    print(traces.depth_line(trace, axis, resample.resample(trace.recording, stack, axis)))
-  }))
+  var about_traces = List<Text>()
+  if options.boundaries is some(out) {
+    refuse_to_overwrite(options, out)
+    io.save_or_print(out.path(), add => {
+      add(boundaries.header)
+      about_traces = convert_traces(options.traces, model, axis, (trace, stack) => {
+        add(boundaries.rows(trace, model.grid, stack))
+      })
+    })
+  } else {
+    about_traces = convert_traces(options.traces, model, axis, (_, _) => {})
+  }
 
-  after_traces = tally.lines(model.grid)
-  for warning in after_traces { report("warning: {warning}") }
-  model.warnings.size + after_traces.size
+  for warning in about_traces { report("warning: {warning}") }
+  model.warnings.size + about_traces.size
 }
 
 fn report(message: Str) { Log.line("time2depth: {system.unquoted_line(message)}") }

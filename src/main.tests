@@ -1,5 +1,7 @@
 // These tests run the real main on a simulated machine.
-import server/scenarios { CommandResult, run_command, start_command, write_file }
+import server/scenarios {
+  CommandResult, check_all_or_nothing, read_file, run_command, start_command, write_file,
+}
 
 // A fast wedge of chalk, which thins to nothing at x = 0.
 const wedge = """
@@ -109,6 +111,43 @@ test "a well moves the traces near it, and a top that it can't fit is reported" 
         """,
     }
   })
+}
+
+test "--boundaries lists the tops under each trace" with scenarios {
+  with_tool(() => {
+    write_file("wedge.csv", wedge.replace("0,0,shale,8,", "0,0,shale,0,"))
+    input = ramp("a,25,0") + "b,1e2,0.5,2,4,1,1,1"
+    expect run_command("{convert} --boundaries tops.csv", input: input)
+      == run_command(convert, input: input)
+    expect read_file("tops.csv") == """
+      trace,x,y,layer,top_ms,top_m,speed,recorded,crosses
+      a,25,0,clay,0,0,2000,yes,
+      a,25,0,chalk,7,7,4000,yes,
+      a,25,0,shale,7,7,2000,yes,chalk
+      b,100,0.5,clay,0,0,2000,no,
+      b,100,0.5,chalk,4,4,4000,yes,
+      b,100,0.5,shale,12,20,2000,no,
+
+      """
+  })
+}
+
+test "--boundaries never replaces an input, or an older table by a partial one" with scenarios {
+  with_tool(() => {
+    write_file("in.csv", ramp("a,0,0"))
+    for name in ["wedge.csv", "in.csv"] {
+      expect run_command("{convert} in.csv --boundaries ./{name}")
+        == refusal("--boundaries would overwrite {name}")
+    }
+
+    write_file("tops.csv", "older")
+    expect run_command("{convert} --boundaries tops.csv", input: ramp("a,0,0") + "b").exit_code == 2
+    expect read_file("tops.csv") == "older"
+  })
+}
+
+test "whatever fails, the table of tops is the old one or the new one" with scenarios {
+  with_tool(() => check_all_or_nothing("{convert} --boundaries tops.csv", input: ramp("a,0,0")))
 }
 
 test "a bad trace stops the run, after the traces before it" with scenarios {

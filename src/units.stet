@@ -39,7 +39,10 @@ pub fn time_text(time: Time) -> Text { Millionths.units(time).text().without_tra
 type Thousandths = Decimal(3)
 type Millionths = Decimal(6)
 
-fn thousandths_text(count: Int) -> Text { Thousandths.units(count).text().without_trailing_zeros() }
+// Writes millimeters as meters, or millimeters per second as meters per second.
+pub fn thousandths_text(count: Int) -> Text {
+  Thousandths.units(count).text().without_trailing_zeros()
+}
 
 expect depth_text(1200 * 1000 * depth_per_mm) == "1200"
 expect depth_text(2500 * depth_per_mm - 1) == "2.5"

@@ -1,0 +1,32 @@
+#!/bin/sh
+# Converts a large survey and one very long trace, and checks the shape of what comes out.
+set -eu
+
+# 101 by 101 nodes with 10 layers, of which one thins to nothing, and 100 wells.
+awk 'BEGIN {
+  print "x,y,layer,top_ms,speed"
+  for (i = 0; i <= 100; i++) for (j = 0; j <= 100; j++) for (k = 0; k < 10; k++) {
+    top = k == 0 ? 0 : 300 * k + j + (k == 5 && i > 50 ? 300 : 0)
+    print i * 100 "," j * 100 ",L" k "," top "," 1500 + 300 * k + i
+  }
+}' > grid.csv
+awk 'BEGIN {
+  print "well,x,y,layer,top_m"
+  for (i = 0; i < 100; i++) print "W" i "," i * 100 "," i * 37 % 100 * 100 ",L9," 3700 + i
+}' > wells.csv
+
+awk 'BEGIN {
+  for (k = 0; k < 1000; k++) samples = samples "," sin(k / 3)
+  for (i = 0; i < 20000; i++) print "T" i "," i % 200 * 50 "," int(i / 200) * 100 ",0,4" samples
+}' > traces.csv
+"$PROGRAM" --grid grid.csv --wells wells.csv --radius 2000 --step 8 --to 8000 traces.csv > out.csv
+awk -F, 'NF != 5 + 1001 || $1 != "T" (NR - 1) || $6 == "" || $NF != "" { exit 1 }
+  END { exit NR != 20000 }' out.csv
+
+# The longest recording, at the highest speed, down to the greatest depth.
+printf 'x,y,layer,top_ms,speed\n0,0,rock,0,20000\n0,0,end,200000,20000\n' > grid.csv
+printf 'well,x,y,layer,top_m\nW,1e9,-1e9,end,4000000\n' > wells.csv
+awk 'BEGIN { printf "long,1e9,-1e9,0,0.1"; for (k = 0; k <= 2000000; k++) printf ",%d", k }' > in.csv
+"$PROGRAM" --grid grid.csv --wells wells.csv --radius 4e6 --step 1 --to 4e6 in.csv > out.csv
+[ "$(tr -cd , < out.csv | wc -c)" -eq 4000005 ]
+[ "$(tail -c 18 out.csv)" = "1999999.5,2000000" ]

@@ -1,0 +1,39 @@
+#!/bin/sh
+# Runs the built program on README.md's example, and with real pipes and redirections.
+set -eu
+cp "$(dirname "$0")"/../example/*.csv .
+
+convert() { "$PROGRAM" --grid grid.csv --wells wells.csv --radius 400 --step 25 --to 125 "$@"; }
+
+# Runs convert, which has to exit with 2 and give the message that's the first argument.
+refused() {
+  message=$1
+  shift
+  code=0
+  convert "$@" 2> err || code=$?
+  [ "$code" = 2 ] && grep -qF -- "$message" err || { echo "exit $code: $(cat err)" >&2; exit 1; }
+}
+
+cat > expected <<END
+west,0,0,0,25,0,0.6666666,0.2,0,,
+middle,500,0,0,25,0,0.5,0.40625,0.022727275,0,
+east,1000,0,0,25,0,0.7647059,0.1764706,-0.4117647,-1,-0.1666667
+END
+convert --boundaries tops.csv traces.csv > out
+diff expected out
+grep -qx 'east,1000,0,shale,60,100,3000,yes,' tops.csv
+
+# A trace comes out before the next one goes in.
+mkfifo to_tool from_tool
+convert < to_tool > from_tool &
+exec 3> to_tool 4< from_tool
+head -n 1 traces.csv >&3
+[ "$(timeout 20 head -n 1 <&4)" = "$(head -n 1 expected)" ]
+exec 3>&-
+wait $!
+
+cp traces.csv in.csv
+refused 'would overwrite' --boundaries in.csv < in.csv
+cmp traces.csv in.csv
+refused 'would overwrite' --boundaries out traces.csv > out
+refused 'the disk is full' traces.csv > /dev/full

@@ -18,3 +18,26 @@
 5. Layer tops that cross each other are never passed over in silence.
 6. At a well, each top comes out at the well's depth, or else I'm told that it couldn't. A well
    changes nothing outside its radius.
+
+## Other rules
+- Tops and speeds are blended linearly in x and y between the four nodes around a trace. So a
+  layer needs a likely speed even at a node where it's absent.
+- A trace or a well outside the grid gets the nearest edge, with a warning. A grid with only one x,
+  or one y, doesn't vary in that direction and has no outside there.
+- Where tops cross, the upper layer's top stands, as if erosion had cut the rock below, and the
+  layers between thin to nothing. Tops that only touch aren't reported.
+- Crossings get one warning for each pair of layers, with a count and the worst place. Those at
+  grid nodes and wells come before the traces, and those at traces after the last one.
+- The layers between two of a well's tops are scaled alike. The well leaves alone the speeds of
+  layers that are absent there, or that lie below its last top.
+- A well's top that needs less than half or more than twice the grid's speeds, from the last top
+  that fitted, is left out with a warning. That covers tops that are out of order, and a layer that
+  only one of the grid and the well has.
+- Where a layer is thicker than at a well, the well changes it by the same meters and not the same
+  share, so that a small error at a wedge's thin end stays small.
+- Wells are vertical, and two can't share a position. Where radii overlap, nearer wells count more.
+- A bad trace stops the run, and the traces before it stay printed. Blank lines are skipped. Input
+  traces may differ in start, step and length, but can't have empty samples.
+- Samples are 32-bit floats. Other numbers are rounded to 1 mm, 1 mm/s or 1 ns. So that the
+  arithmetic is exact in 64 bits, times are from 0 to 200 s, depths from 0 to 4,000 km, the grid's
+  speeds from 10 to 20,000 m/s, and x and y within 1,000,000 km of 0.

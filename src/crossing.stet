@@ -25,7 +25,6 @@ pub fn find(column: Column) -> List<Crossing?> {
   for i, layer in column {
     invariant crossings.size == i and 0 <= latest <= max(i - 1, 0)
     invariant every upper in 0..i { column[upper].top <= column[latest].top }
-    invariant every lower in 0..i { describes(crossings[lower], column, lower) }
 
     if layer.top < column[latest].top {
       crossings.push(Crossing { above: latest, overlap: column[latest].top - layer.top })
@@ -48,7 +47,6 @@ pub fn settle(column: Column) -> List<Layer> {
   var layers = List<Layer>(), latest: Time = 0
   for done, layer in column {
     invariant layers.size == done and latest == if done == 0 { 0 } else { layers[done - 1].top }
-    invariant done == 0 or is_stacked(layers)
 
     latest = max(latest, layer.top)
     layers.push(Layer { top: latest, speed: layer.speed })

@@ -108,8 +108,10 @@ fn blend_columns(from: Column, to: Column, share: Share) -> Column {
   })
 }
 
+// Returns the whole number that's nearest to `share` of the way from one value to the other.
 fn blend(from: Size, to: Size, share: Share) -> Int {
   claim min(from, to) <= result <= max(from, to)
+  claim 2 * ((result - from) * share.whole - (to - from) * share.part).abs() <= share.whole
   claim never panics
 
   from + ((to - from).mul_div(share.part, share.whole, :half_up) else never)

@@ -1,147 +1,114 @@
-// Whole surveys are generated as text, and compared with a slow model in floats.
+// Whole surveys are generated as text, and compared with the slow model.
 import ./input { Mistake }
+import ./model { Ground, Shot, Spot, layer_count, mm, ms }
 import ./resample { DepthAxis }
 import ./traces
-import ./units { depth_per_mm }
 
-const meter = 1000 * depth_per_mm
+const meter = 1000 * mm
 
-// With so few tops to choose from, they often touch or cross.
-type TopChoice = Int where 0 <= it <= 4
-type MetersPerSecond = Int where 10 <= it <= 20_000
-type Offset = Int where -20 <= it <= 120
-
-data Rock { top: TopChoice, speed: MetersPerSecond }
-
-// Four layers, at each corner of a square whose sides are 100 m.
-data Square { corners: [[Rock; 4]; 4] }
-
-const corner_positions = [(0, 0), (100, 0), (0, 100), (100, 100)]
-
-fn Square.top_ms(self, corner: Int, layer: Int) -> Int {
-  if layer == 0 { 0 } else { @corners[corner][layer].top * 10 }
-}
-
-fn Square.text(self) -> Text {
-  var text = "x,y,layer,top_ms,speed\n"
-  for corner, (x, y) in corner_positions {
-    for layer, rock in @corners[corner] {
-      text.add("{x},{y},L{layer},{@top_ms(corner, layer)},{rock.speed}\n")
-    }
-  }
-
-  text
-}
-
-// The model's blend: each corner counts for more the nearer it is.
-fn blended(x: Int, y: Int, value: fn(Int) -> Int) -> F64 {
-  var sum = 0
-  for corner, (corner_x, corner_y) in corner_positions {
-    sum += value(corner) * (100 - (x.clamp(0, 100) - corner_x).abs())
-      * (100 - (y.clamp(0, 100) - corner_y).abs())
-  }
-
-  F64(sum) / 10_000.0
-}
-
-// The model's depth in meters. The sound enters a layer only once it has entered those above.
-fn Square.depth(self, x: Int, y: Int, time_ms: F64) -> F64 {
-  var depth = 0.0, now = 0.0
-  for layer in 0..4 {
-    next_top = if layer == 3 {
-      time_ms
-    } else {
-      blended(x, y, corner => @top_ms(corner, layer + 1))
-    }
-
-    until = min(next_top, time_ms)
-    if until <= now { continue }
-    depth += (until - now) / 1000.0 * blended(x, y, corner => @corners[corner][layer].speed) / 2.0
-    now = until
-  }
-
-  depth
-}
-
-fn Square.is_crossed(self, x: Int, y: Int) -> Bool {
-  [1, 2, 3].any(layer => {
-    blended(x, y, corner => @top_ms(corner, layer) - @top_ms(corner, layer - 1)) < 0.0
-  })
-}
+fn position_of(spot: Spot) -> Position { Position { x: spot.x * 1000, y: spot.y * 1000 } }
 
 // Each sample is its own time, from 4 ms to 44 ms.
-fn ramp(x: Int, y: Int) -> Text { "t,{x},{y},4,8,4,12,20,28,36,44" }
+fn ramp(spot: Spot) -> Text { "t,{spot.x},{spot.y},4,8,4,12,20,28,36,44" }
 
-fn converted(model: Survey, line: Str) -> Text {
+const to_450_m = DepthAxis { first: 0, step: 7 * meter, limit: 450 * meter }
+
+fn converted(survey: Survey, line: Str, axis: DepthAxis = to_450_m) -> Text {
   trace = traces.read(line)
-  axis = DepthAxis { first: 0, step: 7 * meter, limit: 450 * meter }
-  samples = resample.resample(trace.recording, model.stack_at(trace.position), axis)
+  samples = resample.resample(trace.recording, survey.stack_at(trace.position), axis)
   traces.depth_line(trace, axis, samples)
 }
 
-test "each sample comes from the time that the model gives" (square: Square, x: Offset, y: Offset) {
-  line = converted(Survey.new(grid.read(square.text()), [], 0), ramp(x, y))
-  cells = line.trim_end().split(',').list()
-  expect line.starts_with("t,{x},{y},0,7,") and cells.size == 5 + 65
+fn without_wells(ground: Ground) -> Survey { Survey.new(grid.read(ground.text()), [], 0) }
 
-  (shallowest, deepest) = (square.depth(x, y, 4.0), square.depth(x, y, 44.0))
-  for i, cell in cells[5..] {
-    depth = F64(7 * i)
-    if cell.to_float() is some(time) {
-      expect square.depth(x, y, time).is_near(depth, 0.001)
-    } else {
-      expect cell == "" and (depth < shallowest + 0.001 or depth > deepest - 0.001)
+test "the layers at a position are the model's" (ground: Ground, spots: List<Spot>) {
+  survey = without_wells(ground)
+  for spot in spots + ground.nodes() {
+    (stack, beds) = (survey.stack_at(position_of(spot)), ground.beds(spot))
+    expect stack.layers.size == layer_count
+    for i, layer in stack.layers {
+      expect layer.top == model.entry_time(beds, i) and layer.speed == beds[i].speed
+      expect stack.top_depths[i] == model.top_depth(beds, i)
     }
   }
 }
 
-test "a crossing is reported exactly where there is one" (square: Square, x: Offset, y: Offset) {
-  layers = grid.read(square.text())
+test "each sample comes from the time that the model gives" (ground: Ground, spot: Spot) {
+  line = converted(without_wells(ground), ramp(spot))
+  cells = line.trim_end().split(',').list()
+  expect line.starts_with("t,{spot.x},{spot.y},0,7,") and cells.size == 5 + 65
+
+  beds = ground.beds(spot)
+  for i, cell in cells[5..] {
+    depth = 7 * i * meter
+    expect (cell != "") == (model.depth(beds, 4 * ms) <= depth <= model.depth(beds, 44 * ms))
+    if cell == "" { continue }
+    time = cell.to_float()?.mul_add(1e6, 0.5).to_int() else panic("a cell is empty or a number")
+    expect (model.depth(beds, time) - depth).abs() <= mm
+  }
+}
+
+test "each sample has the model's strength" (ground: Ground, shot: Shot) {
+  // The depths are close enough to fall between most of the samples, whatever the speeds.
+  beds = ground.beds(shot.spot)
+  first = model.depth(beds, shot.start_ms * ms) / mm * mm
+  span = model.depth(beds, (shot.start_ms + shot.strengths.size * shot.step_ms) * ms) - first
+  step = (span / mm).ceil_div(30) * mm
+  axis = DepthAxis { first, step, limit: first + 30 * step }
+
+  cells = converted(without_wells(ground), shot.line("t"), axis).trim_end().split(',').list()
+  expect cells.size == 5 + 31
+  for i, cell in cells[5..] {
+    expect model.is_cell_for(cell, shot.sample(beds, first + i * step))
+  }
+}
+
+test "a crossing is reported exactly where there is one" (ground: Ground, spot: Spot) {
+  layers = grid.read(ground.text())
   var tally = Tally.new("trace")
-  tally.inspect(layers, Position { x: x * 1000, y: y * 1000 }, "t")
-  expect tally.lines(layers).any(line => line.contains("crosses")) == square.is_crossed(x, y)
-  expect Survey.new(layers, [], 0).warnings.is_empty()
-    == not corner_positions.any(((at_x, at_y)) => square.is_crossed(at_x, at_y))
+  tally.inspect(layers, position_of(spot), "t")
+  expect tally.lines(layers).any(line => line.contains("crosses")) == ground.is_crossed(spot)
+  expect without_wells(ground).warnings.is_empty()
+    == not ground.nodes().any(node => ground.is_crossed(node))
 }
 
 // A well's tops, as percentages of the grid's depths, so that some fit and some don't.
 type Percent = Int where 30 <= it <= 250
-data Drilling { x: Offset, y: Offset, tops: [Percent?; 4] }
+data Drilling { spot: Spot, tops: [Percent?; layer_count] }
 
-fn with_wells(square: Square, drillings: [Drilling]) -> (Survey, List<Well>) {
+fn with_wells(ground: Ground, drillings: [Drilling]) -> (Survey, List<Well>) {
   var text = "well,x,y,layer,top_m\n"
-  layers = grid.read(square.text())
-  for Drilling { x, y, tops } in Map.of(drillings, well => ((well.x, well.y), well)).values() {
-    stack = untied_stack(layers, Position { x: x * 1000, y: y * 1000 })
+  layers = grid.read(ground.text())
+  for Drilling { spot, tops } in Map.of(drillings, well => (well.spot, well)).values() {
     for layer, top in tops {
       percent = top else continue
-      text.add("W{x}/{y},{x},{y},L{layer},{depth_text(stack.top_depths[layer] * percent / 100)}\n")
+      depth = depth_text(model.top_depth(ground.beds(spot), layer) * percent / 100)
+      text.add("W{spot.x}/{spot.y},{spot.x},{spot.y},L{layer},{depth}\n")
     }
   }
 
   drilled = wells.read(text, layers.names)
-  (Survey.new(layers, drilled, 80_000), drilled)
+  (Survey.new(layers, drilled, 30_000), drilled)
 }
 
-test "each top in a well is met, or else reported" (square: Square, drillings: List<Drilling>) {
-  (model, drilled) = with_wells(square, drillings)
+test "each top in a well is met, or else reported" (ground: Ground, drillings: List<Drilling>) {
+  (survey, drilled) = with_wells(ground, drillings)
   for well in drilled {
-    stack = model.stack_at(well.position)
+    stack = survey.stack_at(well.position)
     for layer, top in well.tops {
       depth = top else continue
-      is_reported = model.warnings.any(line => line.contains("L{layer} in well {well.name} "))
-      expect is_reported or (stack.top_depths[layer] - depth).abs() <= 3 * depth_per_mm
+      is_reported = survey.warnings.any(line => line.contains("L{layer} in well {well.name} "))
+      expect is_reported or (stack.top_depths[layer] - depth).abs() <= 3 * mm
     }
   }
 }
 
 test "with any wells, deeper samples are later echoes" (
-  square: Square,
+  ground: Ground,
   drillings: List<Drilling>,
-  x: Offset,
-  y: Offset,
+  spot: Spot,
 ) {
-  cells = converted(with_wells(square, drillings).0, ramp(x, y)).trim_end().split(',').list()
+  cells = converted(with_wells(ground, drillings).0, ramp(spot)).trim_end().split(',').list()
   times = cells[5..].filter_map(cell => cell.to_float())
   for i in 1..times.size { expect times[i - 1] < times[i] }
 }
@@ -156,7 +123,7 @@ test "damaged input is refused or converted, and never crashes" (
   var texts: List<Text> = [
     "x,y,layer,top_ms,speed\n0,0,a,0,1500\n0,0,b,9,3000\n9,0,a,0,1600\n9,0,b,0,2000\n",
     "well,x,y,layer,top_m\nW,1,0,b,7\nV,5,0,b,3\n",
-    ramp(1, 0),
+    ramp(Spot { x: 1, y: 0 }),
   ]
 
   edit text = texts[Int(damaged)]
@@ -164,8 +131,8 @@ test "damaged input is refused or converted, and never crashes" (
   text = "{text[..at]}{replacement}{text[at + 1..]}"
   {
     layers = grid.read(texts[0])
-    model = Survey.new(layers, wells.read(texts[1], layers.names), 10_000)
-    line = converted(model, texts[2])
+    survey = Survey.new(layers, wells.read(texts[1], layers.names), 10_000)
+    line = converted(survey, texts[2])
     expect line.count(",") == 4 + 65
   } catch Mistake(_) {}
 }

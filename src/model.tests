@@ -1,0 +1,147 @@
+// A slow, plain model of the tool, and the surveys that are generated to compare the two. It's
+// written from README.md and NOTES.md, and has to stay free of the tool's own code.
+//
+// Positions are in meters, times in nanoseconds and speeds in mm/s. A depth is a time times a
+// speed.
+
+pub const ms = 1_000_000
+pub const mm = 2_000_000_000
+pub const layer_count = 4
+
+// The lines are unevenly spaced. Each cell's area divides 1,000, so a blend at whole meters is a
+// whole number, and the model knows exactly which tops touch and which cross.
+const x_lines = [-4, 0, 20, 30]
+const y_lines = [-5, 0, 25, 35]
+
+pub type Offset = Int where -8 <= it <= 38
+pub data Spot { x: Offset, y: Offset }
+
+// With so few tops to choose from, they often touch or cross.
+type TopChoice = Int where 0 <= it <= 4
+type MetersPerSecond = Int where 10 <= it <= 20_000
+data Rock { top: TopChoice, speed: MetersPerSecond }
+
+// A grid of 1 to 16 nodes, which leaves out the last few lines in each direction.
+type UnusedLines = Int where 0 <= it <= 3
+
+pub data Ground {
+  unused_xs: UnusedLines,
+  unused_ys: UnusedLines,
+  rocks: [[[Rock; layer_count]; 4]; 4],
+}
+
+fn Ground.xs(self) -> List<Int> { x_lines[..4 - @unused_xs] }
+fn Ground.ys(self) -> List<Int> { y_lines[..4 - @unused_ys] }
+
+pub fn Ground.nodes(self) -> List<Spot> { @xs().flat_map(x => @ys().map(y => Spot { x, y })) }
+
+fn Ground.top_ms(self, i: Int, j: Int, layer: Int) -> Int {
+  if layer == 0 { 0 } else { @rocks[i][j][layer].top * 10 }
+}
+
+// The rows are in a different order from the one that the tool keeps them in.
+pub fn Ground.text(self) -> Text {
+  var text = "x,y,layer,top_ms,speed\n"
+  for layer in 0..layer_count {
+    for j, y in reverse @ys() {
+      for i, x in reverse @xs() {
+        text.add("{x},{y},L{layer},{@top_ms(i, j, layer)},{@rocks[i][j][layer].speed}\n")
+      }
+    }
+  }
+
+  text
+}
+
+// How much one of several rising marks counts at a place: in full there, and less and less toward
+// the marks on each side. Beyond the first or the last mark, only that one counts.
+fn say_of(marks: [Int], index: Int, place: F64) -> F64 {
+  mark = F64(marks[index])
+  neighbor = marks.get(if place < mark { index - 1 } else { index + 1 }) else return 1.0
+  max(1.0 - (place - mark) / (F64(neighbor) - mark), 0.0)
+}
+
+fn Ground.blended(self, spot: Spot, value: fn(Int, Int) -> Int) -> Int {
+  (xs, ys) = (@xs(), @ys())
+  var sum = 0.0
+  for i in 0..xs.size {
+    for j in 0..ys.size {
+      sum += F64(value(i, j)) * say_of(xs, i, F64(spot.x)) * say_of(ys, j, F64(spot.y))
+    }
+  }
+
+  nearest(sum)
+}
+
+fn nearest(value: F64) -> Int {
+  value.round().to_int() else panic("the model's numbers are small")
+}
+
+pub data Bed { top: Int, speed: Int }
+
+// The layers as the grid gives them, whose tops may cross.
+pub fn Ground.beds(self, spot: Spot) -> List<Bed> {
+  List.filled_by(layer_count, layer => Bed {
+    top: @blended(spot, (i, j) => @top_ms(i, j, layer) * ms),
+    speed: @blended(spot, (i, j) => @rocks[i][j][layer].speed * 1000),
+  })
+}
+
+pub fn Ground.is_crossed(self, spot: Spot) -> Bool {
+  not @beds(spot).map(bed => bed.top).is_sorted()
+}
+
+// The sound enters a layer only once it has entered those above.
+pub fn entry_time(beds: [Bed], layer: Int) -> Int {
+  beds[..layer + 1].map(bed => bed.top).max() else never
+}
+
+pub fn depth(beds: [Bed], time: Int) -> Int {
+  var sum = 0
+  for layer, bed in beds {
+    leaves = if layer + 1 < beds.size { min(entry_time(beds, layer + 1), time) } else { time }
+    sum += max(leaves - entry_time(beds, layer), 0) * bed.speed
+  }
+
+  sum
+}
+
+pub fn top_depth(beds: [Bed], layer: Int) -> Int { depth(beds, entry_time(beds, layer)) }
+
+type StartMs = Int where 0 <= it <= 30
+type StepMs = Int where 1 <= it <= 10
+type Strengths = List<i8> where 1 <= it.size <= 12
+
+// A trace in time, with any strengths.
+pub data Shot { spot: Spot, start_ms: StartMs, step_ms: StepMs, strengths: Strengths }
+
+pub fn Shot.line(self, id: Str) -> Text {
+  samples = @strengths.map(strength => "{strength}").join(",")
+  "{id},{@spot.x},{@spot.y},{@start_ms},{@step_ms},{samples}"
+}
+
+fn Shot.times(self) -> List<Int> {
+  List.filled_by(@strengths.size, i => (@start_ms + i * @step_ms) * ms)
+}
+
+// The strength at a depth, or none if the recording doesn't cover it.
+pub fn Shot.sample(self, beds: [Bed], at_depth: Int) -> F64? {
+  times = @times()
+  var early = times[0], late = times[times.size - 1]
+  if not (depth(beds, early) <= at_depth <= depth(beds, late)) { return none }
+
+  while late - early > 1 {
+    middle = (early + late) / 2
+    if depth(beds, middle) <= at_depth { early = middle } else { late = middle }
+  }
+
+  var sum = 0.0
+  for i, strength in @strengths { sum += F64(strength) * say_of(times, i, F64(early)) }
+  sum
+}
+
+// The times may be a nanosecond apart, in which a strength changes by at most 0.000255.
+pub fn is_cell_for(cell: Str, sample: F64?) -> Bool {
+  expected = sample else return cell == ""
+  cell.to_float() is some(found) and found.is_near(expected, 0.0003)
+}

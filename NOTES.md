@@ -35,7 +35,8 @@
   only one of the grid and the well has.
 - Where a layer is thicker than at a well, the well changes it by the same meters and not the same
   share, so that a small error at a wedge's thin end stays small.
-- Wells are vertical, and two can't share a position. Where radii overlap, nearer wells count more.
+- Wells are vertical, and two can't share a position. At a share s of its radius, a lone well has
+  (1 - s²)² of its full effect. Where radii overlap, nearer wells count more.
 - A bad trace stops the run, and the traces before it stay printed. Blank lines are skipped. Input
   traces may differ in start, step and length, but can't have empty samples.
 - Samples are 32-bit floats. Other numbers are rounded to 1 mm, 1 mm/s or 1 ns. So that the

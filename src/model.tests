@@ -145,3 +145,96 @@ pub fn is_cell_for(cell: Str, sample: F64?) -> Bool {
   expected = sample else return cell == ""
   cell.to_float() is some(found) and found.is_near(expected, 0.0003)
 }
+
+// A well's tops, as percentages of the grid's depths, so that some fit and some don't.
+type Percent = Int where 30 <= it <= 250
+pub data Drilling { spot: Spot, percents: [Percent?; layer_count] }
+
+pub fn Drilling.name(self) -> Text { "W{@spot.x}/{@spot.y}" }
+
+type Radius = Int where 1 <= it <= 60
+pub data Field { ground: Ground, drillings: List<Drilling>, radius: Radius }
+
+// The wells in the file, of which no two share a position, and each has a top.
+pub fn Field.wells(self) -> List<Drilling> {
+  Map
+    .of(@drillings, well => (well.spot, well))
+    .values()
+    .filter(well => well.percents.any(percent => percent is not none))
+}
+
+pub fn Field.drilled_depth(self, well: Drilling, layer: Int) -> Int? {
+  percent = try well.percents[layer]
+  to_mm(top_depth(@ground.beds(well.spot), layer) * percent / 100) * mm
+}
+
+fn to_mm(length: Int) -> Int { (length + mm / 2) / mm }
+
+pub fn meters_text(length: Int) -> Text { "{F64(to_mm(length)) / 1e3}" }
+
+pub fn Field.wells_text(self) -> Text {
+  var text = "well,x,y,layer,top_m\n"
+  for well in @wells() {
+    for layer in reverse 0..layer_count {
+      drilled = @drilled_depth(well, layer) else continue
+      text.add("{well.name()},{well.spot.x},{well.spot.y},L{layer},{meters_text(drilled)}\n")
+    }
+  }
+
+  text
+}
+
+// A top that's used, with its depth in the well and in the grid.
+data Fit { layer: Int, drilled: Int, expected: Int }
+
+// Returns the tops that are used, after the surface, and the layers whose tops are left out.
+pub fn Field.fits(self, well: Drilling) -> (List<Fit>, List<Int>) {
+  var fits: List<Fit> = [Fit { layer: 0, drilled: 0, expected: 0 }], left_out = List<Int>()
+  for layer in 0..layer_count {
+    drilled = @drilled_depth(well, layer) else continue
+    expected = top_depth(@ground.beds(well.spot), layer)
+    above = fits[fits.size - 1]
+    (in_well, in_grid) = (drilled - above.drilled, expected - above.expected)
+    if in_well == 0 and in_grid < mm { continue }
+    if in_grid <= 2 * in_well <= 4 * in_grid {
+      fits.push(Fit { layer, drilled, expected })
+    } else {
+      left_out.push(layer)
+    }
+  }
+
+  (fits, left_out)
+}
+
+fn thickness(beds: [Bed], layer: Int) -> Int { top_depth(beds, layer + 1) - top_depth(beds, layer) }
+
+// The share of its speed that a well wants to add to a layer at this spot, if it has an opinion.
+fn Field.wanted_change(self, well: Drilling, spot: Spot, layer: Int) -> F64? {
+  fits = @fits(well).0
+  above = try fits.last_where(fit => fit.layer <= layer)
+  below = try fits.first_where(fit => fit.layer > layer)
+  at_well = thickness(@ground.beds(well.spot), layer)
+  if at_well == 0 { return none }
+
+  share = F64(below.drilled - above.drilled) / F64(below.expected - above.expected) - 1.0
+  share * F64(at_well) / F64(max(at_well, thickness(@ground.beds(spot), layer)))
+}
+
+// A layer's speed once the wells have had their say, before it's rounded.
+pub fn Field.speed(self, spot: Spot, layer: Int) -> F64 {
+  speed = F64(@ground.beds(spot)[layer].speed)
+  var changes = 0.0, votes = 1.0
+  for well in @wells() {
+    distance = F64(well.spot.x - spot.x).hypot(F64(well.spot.y - spot.y))
+    if distance >= F64(@radius) { continue }
+    change = @wanted_change(well, spot, layer) else continue
+    if distance == 0.0 { return speed * (1.0 + change) }
+
+    // Against the grid's one vote, these are the votes that would give a lone well its say.
+    say = (1.0 - (distance / F64(@radius)).powi(2)).powi(2)
+    changes += change * say / (1.0 - say)
+    votes += say / (1.0 - say)
+  }
+
+  speed * (1.0 + changes / votes)
+}

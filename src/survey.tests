@@ -1,6 +1,6 @@
 // Whole surveys are generated as text, and compared with the slow model.
 import ./input { Mistake }
-import ./model { Ground, Shot, Spot, layer_count, mm, ms }
+import ./model { Field, Ground, Shot, Spot, layer_count, mm, ms }
 import ./resample { DepthAxis }
 import ./traces
 
@@ -72,45 +72,58 @@ test "a crossing is reported exactly where there is one" (ground: Ground, spot: 
     == not ground.nodes().any(node => ground.is_crossed(node))
 }
 
-// A well's tops, as percentages of the grid's depths, so that some fit and some don't.
-type Percent = Int where 30 <= it <= 250
-data Drilling { spot: Spot, tops: [Percent?; layer_count] }
-
-fn with_wells(ground: Ground, drillings: [Drilling]) -> (Survey, List<Well>) {
-  var text = "well,x,y,layer,top_m\n"
-  layers = grid.read(ground.text())
-  for Drilling { spot, tops } in Map.of(drillings, well => (well.spot, well)).values() {
-    for layer, top in tops {
-      percent = top else continue
-      depth = depth_text(model.top_depth(ground.beds(spot), layer) * percent / 100)
-      text.add("W{spot.x}/{spot.y},{spot.x},{spot.y},L{layer},{depth}\n")
-    }
-  }
-
-  drilled = wells.read(text, layers.names)
-  (Survey.new(layers, drilled, 30_000), drilled)
+fn with_wells(field: Field) -> Survey {
+  layers = grid.read(field.ground.text())
+  Survey.new(layers, wells.read(field.wells_text(), layers.names), field.radius * 1000)
 }
 
-test "each top in a well is met, or else reported" (ground: Ground, drillings: List<Drilling>) {
-  (survey, drilled) = with_wells(ground, drillings)
-  for well in drilled {
-    stack = survey.stack_at(well.position)
-    for layer, top in well.tops {
-      depth = top else continue
-      is_reported = survey.warnings.any(line => line.contains("L{layer} in well {well.name} "))
+test "the speeds at and between wells are the model's" (field: Field, spots: [Spot; 4]) {
+  survey = with_wells(field)
+  for spot in spots + field.wells().map(well => well.spot) {
+    for i, layer in survey.stack_at(position_of(spot)).layers {
+      expect layer.top == model.entry_time(field.ground.beds(spot), i)
+      expect F64(layer.speed).is_near(field.speed(spot, i), 0.501)
+    }
+  }
+}
+
+test "each top in a well is met, or else reported" (field: Field) {
+  survey = with_wells(field)
+  for well in field.wells() {
+    stack = survey.stack_at(position_of(well.spot))
+    for layer in 0..layer_count {
+      depth = field.drilled_depth(well, layer) else continue
+      is_reported = survey.warnings.any(line => line.contains("L{layer} in well {well.name()} "))
+      expect is_reported == field.fits(well).1.has(layer)
       expect is_reported or (stack.top_depths[layer] - depth).abs() <= 3 * mm
     }
   }
 }
 
-test "with any wells, deeper samples are later echoes" (
-  ground: Ground,
-  drillings: List<Drilling>,
-  spot: Spot,
-) {
-  cells = converted(with_wells(ground, drillings).0, ramp(spot)).trim_end().split(',').list()
+test "with any wells, deeper samples are later echoes" (field: Field, spot: Spot) {
+  cells = converted(with_wells(field), ramp(spot)).trim_end().split(',').list()
   times = cells[5..].filter_map(cell => cell.to_float())
   for i in 1..times.size { expect times[i - 1] < times[i] }
+}
+
+fn thickness(stack: Stack, layer: Int) -> Int {
+  stack.top_depths[layer + 1] - stack.top_depths[layer]
+}
+
+// How much the wells change a layer's thickness at a spot, either way.
+fn stretch(survey: Survey, spot: Spot, layer: Int) -> Int {
+  position = position_of(spot)
+  tied = thickness(survey.stack_at(position), layer)
+  (tied - thickness(untied_stack(survey.grid, position), layer)).abs()
+}
+
+// This doesn't use the model's formula for the wells, which could share a mistake with the code's.
+test "no layer is stretched by more meters than at a well" (field: Field, spot: Spot) {
+  survey = with_wells(field)
+  for layer in 0..layer_count - 1 {
+    most = field.wells().map(well => stretch(survey, well.spot, layer)).max() else 0
+    expect stretch(survey, spot, layer) <= most + mm / 10
+  }
 }
 
 type InputFile = grid_file | wells_file | trace_line

@@ -27,7 +27,8 @@
 - Where tops cross, the upper layer's top stands, as if erosion had cut the rock below, and the
   layers between thin to nothing. Tops that only touch aren't reported.
 - Crossings get one warning for each pair of layers, with a count and the worst place. Those at
-  grid nodes and wells come before the traces, and those at traces after the last one.
+  grid nodes and wells come before the traces, and those at traces after the last one. A top that
+  crosses several counts for each pair, and `--boundaries` names the one that it crosses the most.
 - The layers between two of a well's tops are scaled alike. The well leaves alone the speeds of
   layers that are absent there, or that lie below its last top.
 - A well's top that needs less than half or more than twice the grid's speeds, from the last top

@@ -23,7 +23,7 @@ pub fn rows(trace: Trace, layers: Grid, stack: Stack) -> Text {
       depth_text(stack.top_depths[i]),
       thousandths_text(layer.speed),
       if is_recorded { "yes" } else { "no" },
-      if crossings[i] is some(found) { layers.names[found.above] } else { "" },
+      if crossings[i] is some(above) { layers.names[above] } else { "" },
     ])
   }
 

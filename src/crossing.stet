@@ -3,31 +3,28 @@ import ./grid { Column }
 import ./stack { Layer, is_stacked }
 import ./units { Time }
 
-// A layer's top is `overlap` earlier than that of layer `above`, which should lie over it.
-pub data Crossing { above: Size, overlap: Time }
-
-spec fn describes(crossing: Crossing?, column: [Layer], lower: Int) -> Bool {
+spec fn describes(crossed: Size?, column: [Layer], lower: Int) -> Bool {
   if not (0 <= lower < column.size) { return false }
-  match crossing {
-    some(found) => found.above < lower
-      and found.overlap > 0
-      and column[found.above].top == column[lower].top + found.overlap
+  match crossed {
+    some(latest) => latest < lower
+      and column[latest].top > column[lower].top
+      and every upper in 0..lower { column[upper].top <= column[latest].top }
     none => every upper in 0..lower { column[upper].top <= column[lower].top }
   }
 }
 
-// Returns each layer's largest crossing, or none if its top is in order.
-pub fn find(column: Column) -> List<Crossing?> {
+// For each layer, returns the one whose top it crosses the most, or none if its top is in order.
+pub fn find(column: Column) -> List<Size?> {
   claim result.size == column.size
   claim every lower in 0..column.size { describes(result[lower], column, lower) }
 
-  var crossings = List<Crossing?>(), latest = 0
+  var crossings = List<Size?>(), latest = 0
   for i, layer in column {
     invariant crossings.size == i and 0 <= latest <= max(i - 1, 0)
     invariant every upper in 0..i { column[upper].top <= column[latest].top }
 
     if layer.top < column[latest].top {
-      crossings.push(Crossing { above: latest, overlap: column[latest].top - layer.top })
+      crossings.push(latest)
     } else {
       crossings.push(none)
       latest = i
@@ -65,7 +62,6 @@ test "tops that only touch don't cross" {
 
 test "a top that cuts through several layers crosses each of them" {
   column = column_of([0, 8, 3, 5, 9])
-  expect find(column)
-    == [none, none, Crossing { above: 1, overlap: 5 }, Crossing { above: 1, overlap: 3 }, none]
+  expect find(column) == [none, none, 1, 1, none]
   expect settle(column) == column_of([0, 8, 8, 8, 9])
 }

@@ -22,12 +22,17 @@ pub fn Tally.inspect(edit self, layers: Grid, position: Position, place: Str) {
     }
   }
 
-  for lower, found in crossing.find(layers.column_at(position)) {
-    some(crossing.Crossing { above, overlap }) = found else continue
-    edit seen =
-      @crossed.get_or_insert((above, lower), Crossed { count: 0, worst: 0, worst_place: "" })
-    seen.count += 1
-    if overlap > seen.worst { (seen.worst, seen.worst_place) = (overlap, place) }
+  column = layers.column_at(position)
+  for lower, found in crossing.find(column) {
+    if found is none { continue }
+    for upper in 0..lower {
+      overlap = column[upper].top - column[lower].top
+      if overlap <= 0 { continue }
+      edit seen =
+        @crossed.get_or_insert((upper, lower), Crossed { count: 0, worst: 0, worst_place: "" })
+      seen.count += 1
+      if overlap > seen.worst { (seen.worst, seen.worst_place) = (overlap, place) }
+    }
   }
 }
 

@@ -2,6 +2,7 @@
 import server/scenarios {
   CommandResult, check_all_or_nothing, read_file, run_command, start_command, write_file,
 }
+import ./model { Bed, Field, Place, Shot, layer_count, mm }
 
 // A fast wedge of chalk, which thins to nothing at x = 0.
 const wedge = """
@@ -192,5 +193,58 @@ test "a reader that goes away ends the tool with 141" with scenarios {
     process = start_command("{convert} in.csv")
     process.close_output()
     expect process.wait_for_exit(1m) == 141
+  })
+}
+
+// A speed that's half way between two can be rounded either way. So the model takes its speeds from
+// a trace's rows in the table of tops, once they're known to be its own, rounded.
+fn tied_beds(field: Field, shot: Shot, rows: [Str]) -> List<Bed> {
+  var beds = field.ground.beds(shot.spot)
+  for layer, row in rows {
+    speed = (row.split(',').get(6)?.to_float() else panic("the row has no speed")) * 1e3
+    expect speed.is_near(field.speed(shot.spot, layer), 0.501)
+    beds[layer].speed = model.nearest(speed)
+  }
+
+  beds
+}
+
+fn sorted_warnings(warnings: [Text]) -> List<Text> {
+  warnings.map(warning => "time2depth: warning: {warning}").sorted()
+}
+
+test "a whole run agrees with the slow model" (field: Field, shots: List<Shot>) with scenarios {
+  with_tool(() => {
+    write_file("grid.csv", field.ground.text())
+    write_file("wells.csv", field.wells_text())
+    places = List.filled_by(shots.size, i => Place { name: "t{i}", spot: shots[i].spot })
+    outcome = run_command(
+      "--grid grid.csv --wells wells.csv --radius {field.radius} --boundaries tops.csv "
+        + "--from 0.5 --step 1.25 --to 60",
+      input: List.filled_by(shots.size, i => shots[i].line("t{i}")).join("\n"),
+    )
+
+    (early, late) = (field.warnings(), field.ground.warnings(places, "trace"))
+    warnings = outcome.stderr.lines().map(line => "{line}")
+    expect warnings.size == early.size + late.size
+    expect warnings[..early.size].sorted() == sorted_warnings(early)
+    expect warnings[early.size..].sorted() == sorted_warnings(late)
+    expect outcome.exit_code == if warnings.is_empty() { 0 } else { 1 }
+
+    table = read_file("tops.csv") else panic("the table of tops wasn't saved")
+    (lines, all_rows) = (outcome.stdout.lines(), table.lines())
+    expect lines.size == shots.size and all_rows.size == 1 + layer_count * shots.size
+    for i, shot in shots {
+      rows = all_rows[1 + layer_count * i..][..layer_count]
+      beds = tied_beds(field, shot, rows)
+      expect rows.join("\n") == shot.rows("t{i}", beds).join("\n")
+
+      cells = lines[i].split(',').list()
+      expect lines[i].starts_with("t{i},{shot.spot.x},{shot.spot.y},0.5,1.25,")
+      expect cells.size == 5 + 48
+      for k, cell in cells[5..] {
+        expect model.is_cell_for(cell, shot.sample(beds, (500 + 1250 * k) * mm))
+      }
+    }
   })
 }

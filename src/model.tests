@@ -73,7 +73,7 @@ fn Ground.blended(self, spot: Spot, value: fn(Int, Int) -> Int) -> Int {
   nearest(sum)
 }
 
-fn nearest(value: F64) -> Int {
+pub fn nearest(value: F64) -> Int {
   value.round().to_int() else panic("the model's numbers are small")
 }
 
@@ -237,4 +237,81 @@ pub fn Field.speed(self, spot: Spot, layer: Int) -> F64 {
   }
 
   speed * (1.0 + changes / votes)
+}
+
+// Somewhere that a warning may name.
+pub data Place { name: Text, spot: Spot }
+
+fn counted(places: [Place], noun: Str) -> Text {
+  if places.size == 1 { "1 {noun}" } else { "{places.size} {noun}s" }
+}
+
+fn ms_text(time: Int) -> Text { "{F64(time) / 1e6}" }
+
+fn Ground.overlap(self, spot: Spot, upper: Int, lower: Int) -> Int {
+  beds = @beds(spot)
+  beds[upper].top - beds[lower].top
+}
+
+fn Ground.is_outside(self, spot: Spot) -> Bool {
+  [(@xs(), spot.x), (@ys(), spot.y)].any(((lines, at)) => {
+    lines.size > 1 and (lines.all(line => line < at) or lines.all(line => line > at))
+  })
+}
+
+// The warnings about crossed tops and the grid's edge, in no special order.
+pub fn Ground.warnings(self, places: [Place], noun: Str) -> List<Text> {
+  var lines = List<Text>()
+  for lower in 0..layer_count {
+    for upper in 0..lower {
+      crossed = places.filter(place => @overlap(place.spot, upper, lower) > 0)
+      worst = crossed.sorted_by(place => -@overlap(place.spot, upper, lower)).first() else continue
+      lines.push(
+        "the top of L{lower} crosses above the top of L{upper} at {counted(crossed, noun)}, "
+          + "by up to {ms_text(@overlap(worst.spot, upper, lower))} ms at {worst.name}"
+      )
+    }
+  }
+
+  outside = places.filter(place => @is_outside(place.spot))
+  if outside.first() is some(first) {
+    lines.push(
+      "the grid's nearest edge was used for {counted(outside, noun)} outside it, "
+        + "starting with {first.name}"
+    )
+  }
+
+  lines
+}
+
+// The warnings that don't depend on the traces, in no special order.
+pub fn Field.warnings(self) -> List<Text> {
+  nodes = @ground.nodes().map(spot => Place { name: "({spot.x}, {spot.y})", spot })
+  drilled = @wells().map(well => Place { name: well.name(), spot: well.spot })
+  var lines = @ground.warnings(nodes, "grid node") + @ground.warnings(drilled, "well")
+  for well in @wells() {
+    for layer in @fits(well).1 {
+      in_well = meters_text(@drilled_depth(well, layer) else never)
+      in_grid = meters_text(top_depth(@ground.beds(well.spot), layer))
+      lines.push(
+        "the top of L{layer} in well {well.name()} was left out: it's at {in_well} m where the "
+          + "grid has {in_grid} m, and half to twice the speeds above it can't fit that"
+      )
+    }
+  }
+
+  lines
+}
+
+// A trace's rows in the table of tops. `beds` has the grid's tops, and the speeds after the wells.
+pub fn Shot.rows(self, id: Str, beds: [Bed]) -> List<Text> {
+  times = @times()
+  List.filled_by(layer_count, layer => {
+    top = entry_time(beds, layer)
+    is_recorded = times.any(time => time <= top) and times.any(time => time >= top)
+    latest = beds[..layer + 1].find_last_where(bed => bed.top == top) else never
+    "{id},{@spot.x},{@spot.y},L{layer},{ms_text(top)},{meters_text(top_depth(beds, layer))},"
+      + "{F64(beds[layer].speed) / 1e3},{if is_recorded { "yes" } else { "no" }},"
+      + (if latest == layer { "" } else { "L{latest}" })
+  })
 }

@@ -1,27 +1,40 @@
 // The supplied grid of layers, and the layers that it gives between its nodes.
+must only panic explicitly
+
 import csv
 import ./input { mistake }
-import ./stack { Layer }
-import ./units { Coordinate, Position }
+import ./stack { Layer, has_grid_speeds }
+import ./units { Coordinate, GridSpeed, Position, Time }
 
 // The layers at one position, as the grid gives them. Their tops may cross.
 pub type Column = List<Layer> where it.size > 0 and it[0].top == 0
 
-// `xs` and `ys` rise, and the node at (xs[i], ys[j]) is nodes[i][j]. Each node has one layer for
-// each name, from the surface down.
+// The node at (xs[i], ys[j]) is nodes[i][j]. It has one layer for each name, from the surface down.
 pub type Grid {
   pub readonly names: List<Text>,
   xs: List<Coordinate>,
   ys: List<Coordinate>,
   nodes: List<List<Column>>,
 }
+  claim are_lines(@xs) and are_lines(@ys)
+  claim @nodes.size == @xs.size and every line in @nodes { line.size == @ys.size }
+  claim every line in @nodes, node in line { node.size == @names.size and has_grid_speeds(node) }
+
+spec fn are_lines(lines: [Coordinate]) -> Bool {
+  lines.size > 0 and every i in 0..lines.size, j in i + 1..lines.size { lines[i] < lines[j] }
+}
 
 data Row { x: Text, y: Text, layer: Text, top_ms: Text, speed: Text }
 Row is csv.Csv
 
+// What the file says of one layer at one position.
+data Given { top: Time, speed: GridSpeed }
+
 pub fn read(text: Str) -> Grid {
-  var names = Set<Text>(), layers = Map<(Position, Text), Layer>()
+  var names = Set<Text>(), layers = Map<(Position, Text), Given>()
   input.each_row<Row>(text, row => {
+    invariant layers.is_empty() or names.size > 0
+
     position = input.read_position(row.x, row.y)
     if row.layer.is_empty() { fail mistake("the layer has no name") }
     if layers.has((position, row.layer)) {
@@ -29,7 +42,7 @@ pub fn read(text: Str) -> Grid {
     }
 
     names.add(row.layer)
-    layers[(position, row.layer)] = Layer {
+    layers[(position, row.layer)] = Given {
       top: input.read_time("top_ms", row.top_ms),
       speed: input.read_speed(row.speed),
     }
@@ -39,19 +52,64 @@ pub fn read(text: Str) -> Grid {
   arrange(names.keys(), layers)
 }
 
-fn arrange(take names: List<Text>, layers: Map<(Position, Text), Layer>) -> Grid {
+fn arrange(take names: List<Text>, layers: Map<(Position, Text), Given>) -> Grid {
+  proved require layers.size > 0 and names.size > 0
+
+  // No position is dropped, and each node has just what was given for it.
+  claim if succeeds {
+    result.names == old names
+      and every key, _ in layers { result.xs.has(key.0.x) and result.ys.has(key.0.y) }
+  }
+
+  claim if succeeds {
+    every i in 0..result.xs.size, j in 0..result.ys.size {
+      is_as_given(
+        result.nodes[i][j],
+        Position { x: result.xs[i], y: result.ys[j] },
+        result.names,
+        layers,
+      )
+    }
+  }
+
   positions = layers.keys().map(key => key.0)
-  xs = Set.of(positions.map(position => position.x)).keys().sorted()
-  ys = Set.of(positions.map(position => position.y)).keys().sorted()
+  xs = lines_through(positions.map(position => position.x))
+  ys = lines_through(positions.map(position => position.y))
   nodes = xs.map(x => ys.map(y => node_at(Position { x, y }, names, layers)))
   Grid { names, xs, ys, nodes }
 }
 
-fn node_at(position: Position, names: [Text], layers: Map<(Position, Text), Layer>) -> Column {
+fn lines_through(places: [Coordinate]) -> List<Coordinate> {
+  proved require places.size > 0
+  claim are_lines(result)
+  claim every place in places { result.has(place) }
+
+  Set.of(places).keys().sorted()
+}
+
+spec fn is_as_given(
+  node: [Layer],
+  position: Position,
+  names: [Text],
+  layers: Map<(Position, Text), Given>,
+) -> Bool {
+  node.size == names.size and every i in 0..names.size {
+    layers.get((position, names[i])) is some(given)
+      and given.top == node[i].top
+      and given.speed == node[i].speed
+  }
+}
+
+fn node_at(position: Position, names: [Text], layers: Map<(Position, Text), Given>) -> Column {
+  proved require names.size > 0
+  claim if succeeds {
+    is_as_given(result, position, names, layers) and has_grid_speeds(result)
+  }
+
   var node = List<Layer>()
   for name in names {
-    layer = layers.get((position, name)) else fail mistake("{name} has no row at {position.text()}")
-    node.push(layer)
+    given = layers.get((position, name)) else fail mistake("{name} has no row at {position.text()}")
+    node.push(Layer { top: given.top, speed: given.speed })
   }
 
   if node[0].top != 0 {
@@ -71,11 +129,15 @@ pub fn Grid.covers(self, position: Position) -> Bool {
 
 // A grid with a single line says that the layers don't vary in that direction.
 fn spans(lines: [Coordinate], at: Coordinate) -> Bool {
+  proved require are_lines(lines)
+
   lines.size == 1 or lines[0] <= at <= lines[lines.size - 1]
 }
 
 // Blends the four nodes around a position. Outside the grid, this gives the nearest edge.
 pub fn Grid.column_at(self, position: Position) -> Column {
+  claim result.size == @names.size and has_grid_speeds(result)
+
   across = locate(@xs, position.x)
   along = locate(@ys, position.y)
   (west, east) = (@nodes[across.before], @nodes[across.after])
@@ -90,6 +152,9 @@ pub data Share { part: Int, whole: Int } where 0 <= part < whole
 data Between { before: Int, after: Int, share: Share }
 
 fn locate(lines: [Coordinate], at: Coordinate) -> Between {
+  proved require are_lines(lines)
+  claim 0 <= result.before <= result.after < lines.size
+
   after = lines.partition_point(line => line <= at)
   if after == 0 or after == lines.size {
     edge = max(after - 1, 0)
@@ -102,6 +167,8 @@ fn locate(lines: [Coordinate], at: Coordinate) -> Between {
 }
 
 fn blend_columns(from: Column, to: Column, share: Share) -> Column {
+  proved require from.size == to.size
+
   List.filled_by(from.size, i => Layer {
     top: blend(from[i].top, to[i].top, share),
     speed: blend(from[i].speed, to[i].speed, share),

@@ -1,6 +1,6 @@
 // Reads the tables and numbers that people write, and checks their ranges.
 import csv
-import ./units { Coordinate, Depth, Distance, Position, Speed, Time, depth_per_mm }
+import ./units { Coordinate, Depth, Distance, GridSpeed, Position, Time, depth_per_mm }
 
 // A mistake in the input, in words for whoever wrote it.
 pub data Mistake { message: Text }
@@ -49,9 +49,8 @@ pub fn read_distance(name: Str, text: Str) -> Distance {
 
 pub fn read_depth(name: Str, text: Str) -> Depth { read_distance(name, text) * depth_per_mm }
 
-// The range holds every rock, and leaves out speeds that were written in km/s.
-pub fn read_speed(text: Str) -> Speed {
-  if scaled(text, 1e3) is some(speed) and 10_000 <= speed <= 20_000_000 { return speed }
+pub fn read_speed(text: Str) -> GridSpeed {
+  if scaled(text, 1e3) is some(count) and GridSpeed.of(count) is some(speed) { return speed }
   fail mistake("speed must be from 10 to 20,000 m/s, not \"{text}\"")
 }
 

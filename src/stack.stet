@@ -1,5 +1,5 @@
 // The layers under one surface position, and the conversion between time and depth through them.
-import ./units { Depth, Speed, Time, max_speed }
+import ./units { Depth, GridSpeed, Speed, Time, max_speed }
 
 // A layer reaches from its top to the next layer's top, and the last one has no end.
 pub data Layer { top: Time, speed: Speed }
@@ -10,6 +10,10 @@ pub spec fn is_stacked(layers: [Layer]) -> Bool {
   layers.size > 0
     and layers[0].top == 0
     and every i in 0..layers.size, j in i..layers.size { layers[i].top <= layers[j].top }
+}
+
+pub spec fn has_grid_speeds(layers: [Layer]) -> Bool {
+  every layer in layers { GridSpeed.of(layer.speed) is not none }
 }
 
 // How much of a round trip that lasts `time` is spent in one layer.

@@ -10,6 +10,10 @@ pub type Time = Int where 0 <= it <= max_time
 // A sound speed, in millimeters per second.
 pub type Speed = Int where 1 <= it <= max_speed
 
+// A speed that a grid may give. The range holds every rock, leaves out speeds that were written in
+// km/s, and has room for a well to halve or double it.
+pub type GridSpeed = Int where 10_000 <= it <= max_speed / 2
+
 // A depth below the surface, in the unit that makes it a Time times a Speed. That's half a
 // picometer, since the sound goes down and comes back.
 pub type Depth = Int where 0 <= it <= max_time * max_speed

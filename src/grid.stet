@@ -1,6 +1,8 @@
 // The supplied grid of layers, and the layers that it gives between its nodes.
 must only panic explicitly
 
+part proofs/grid
+
 import csv
 import ./input { mistake }
 import ./stack { Layer, has_grid_speeds }
@@ -120,6 +122,9 @@ fn node_at(position: Position, names: [Text], layers: Map<(Position, Text), Give
 }
 
 pub fn Grid.node_positions(self) -> List<Position> {
+  claim result.size == @xs.size * @ys.size
+  claim every x in @xs, y in @ys { result.has(Position { x, y }) }
+
   @xs.flat_map(x => @ys.map(y => Position { x, y }))
 }
 
@@ -137,13 +142,66 @@ fn spans(lines: [Coordinate], at: Coordinate) -> Bool {
 // Blends the four nodes around a position. Outside the grid, this gives the nearest edge.
 pub fn Grid.column_at(self, position: Position) -> Column {
   claim result.size == @names.size and has_grid_speeds(result)
+  claim never panics
+
+  // Each top and speed is within one unit of the exact blend, and at a node it's the node's own.
+  spec cell = @cell_around(position)
+  claim every k in 0..result.size { cell.blends_to(result[k], k) }
+  claim every i in 0..@xs.size, j in 0..@ys.size {
+    if position.x == @xs[i] and position.y == @ys[j] { result == @nodes[i][j] }
+  }
 
   across = locate(@xs, position.x)
   along = locate(@ys, position.y)
   (west, east) = (@nodes[across.before], @nodes[across.after])
   south = blend_columns(west[along.before], east[along.before], across.share)
   north = blend_columns(west[along.after], east[along.after], across.share)
-  blend_columns(south, north, along.share)
+  column = blend_columns(south, north, along.share)
+  prove every k in 0..column.size { cell.blends_to(column[k], k) } by {
+    (sw, se, nw, ne) = (cell.sw[k], cell.se[k], cell.nw[k], cell.ne[k])
+    blending_twice(sw.top, se.top, nw.top, ne.top, cell.x, cell.y)
+    blending_twice(sw.speed, se.speed, nw.speed, ne.speed, cell.x, cell.y)
+  }
+
+  column
+}
+
+// The nodes to the southwest, southeast, northwest and northeast of a position, and how far east
+// and north it is between them.
+spec data Cell {
+  sw: List<Layer>,
+  se: List<Layer>,
+  nw: List<Layer>,
+  ne: List<Layer>,
+  x: Share,
+  y: Share,
+}
+
+spec fn Grid.cell_around(self, position: Position) -> Cell {
+  (across, along) = (locate(@xs, position.x), locate(@ys, position.y))
+  Cell {
+    sw: @nodes[across.before][along.before],
+    se: @nodes[across.after][along.before],
+    nw: @nodes[across.before][along.after],
+    ne: @nodes[across.after][along.after],
+    x: across.share,
+    y: along.share,
+  }
+}
+
+spec fn Cell.blends_to(self, layer: Layer, k: Int) -> Bool {
+  0 <= k < min(min(@sw.size, @se.size), min(@nw.size, @ne.size))
+    and is_blend(layer.top, @sw[k].top, @se[k].top, @nw[k].top, @ne[k].top, @x, @y)
+    and is_blend(layer.speed, @sw[k].speed, @se[k].speed, @nw[k].speed, @ne[k].speed, @x, @y)
+}
+
+// Each corner of a cell counts for the area between the position and the opposite corner.
+spec fn is_blend(value: Int, sw: Int, se: Int, nw: Int, ne: Int, x: Share, y: Share) -> Bool {
+  opaque
+  (to_west, to_east, to_south, to_north) = (x.part, x.whole - x.part, y.part, y.whole - y.part)
+  weighted = (sw * to_east + se * to_west) * to_north + (nw * to_east + ne * to_west) * to_south
+  area = x.whole * y.whole
+  (value * area - weighted).abs() <= area
 }
 
 pub data Share { part: Int, whole: Int } where 0 <= part < whole
@@ -154,6 +212,15 @@ data Between { before: Int, after: Int, share: Share }
 fn locate(lines: [Coordinate], at: Coordinate) -> Between {
   proved require are_lines(lines)
   claim 0 <= result.before <= result.after < lines.size
+  claim if lines[0] <= at < lines[lines.size - 1] {
+    result.after == result.before + 1
+      and lines[result.before] + result.share.part == at
+      and lines[result.before] + result.share.whole == lines[result.after]
+  } else {
+    result.before == result.after
+      and result.share.part == 0
+      and result.before == if at < lines[0] { 0 } else { lines.size - 1 }
+  }
 
   after = lines.partition_point(line => line <= at)
   if after == 0 or after == lines.size {
@@ -168,6 +235,13 @@ fn locate(lines: [Coordinate], at: Coordinate) -> Between {
 
 fn blend_columns(from: Column, to: Column, share: Share) -> Column {
   proved require from.size == to.size
+  claim result.size == from.size
+  claim every i in 0..from.size {
+    result[i].top == blend(from[i].top, to[i].top, share)
+      and result[i].speed == blend(from[i].speed, to[i].speed, share)
+  }
+
+  claim if share.part == 0 { result == from }
 
   List.filled_by(from.size, i => Layer {
     top: blend(from[i].top, to[i].top, share),
@@ -182,10 +256,4 @@ fn blend(from: Size, to: Size, share: Share) -> Int {
   claim never panics
 
   from + ((to - from).mul_div(share.part, share.whole, :half_up) else never)
-}
-
-// Rounding can't make two tops cross between nodes where they don't.
-pub proof fn blending_keeps_order(upper: (Size, Size), lower: (Size, Size), share: Share) {
-  require upper.0 <= lower.0, upper.1 <= lower.1
-  claim blend(upper.0, upper.1, share) <= blend(lower.0, lower.1, share)
 }

@@ -81,7 +81,7 @@ fn convert_traces(
   io.with_stdout(print => each_trace(file, trace => {
     tally.inspect(model.grid, trace.position, trace.id)
     stack = model.stack_at(trace.position)
-    print(traces.depth_line(trace, axis, resample.resample(trace.recording, stack, axis)))
+    print(trace.in_depth(stack, axis))
     note(trace, stack)
   }))
 

@@ -45,7 +45,7 @@ pub fn resample(recording: Recording, stack: Stack, axis: DepthAxis) -> List<F32
   samples
 }
 
-spec fn is_recorded(recording: Recording, stack: Stack, depth: Int) -> Bool {
+pub spec fn is_recorded(recording: Recording, stack: Stack, depth: Int) -> Bool {
   last_time = recording.start + (recording.strengths.size - 1) * recording.step
   stack.true_depth(recording.start) <= depth <= stack.true_depth(last_time)
 }

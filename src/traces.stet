@@ -1,13 +1,27 @@
 // The text of a trace, which is one line: id,x,y,start,step, and then its samples.
+must only panic explicitly
+
 import ./input { Mistake, mistake }
-import ./resample { DepthAxis, Recording }
+import ./resample { DepthAxis, Recording, is_recorded }
+import ./stack { Stack }
 import ./units { Position, max_time }
 
 // `header` is the line's id, x and y, exactly as they were written.
-pub data Trace { header: Str, id: Str, position: Position, recording: Recording }
+pub type Trace {
+  pub readonly header: Str,
+  pub readonly id: Str,
+  pub readonly position: Position,
+  pub readonly recording: Recording,
+}
+  claim @header.parts(',').size == 3
 
 pub fn read(line: Str) -> Trace {
+  spec cells = line.parts(',')
   claim if succeeds { line.starts_with(result.header) }
+  claim if succeeds { cells.size == 5 + result.recording.strengths.size }
+  claim if succeeds {
+    result.header.parts(',') == cells[..3] and result.id == cells[0]
+  }
 
   (id, after_id) = cut_cell(line)
   (x, after_x) = cut_cell(after_id)
@@ -25,12 +39,18 @@ pub fn read(line: Str) -> Trace {
 }
 
 fn cut_cell(text: Str) -> (Str, Str) {
+  claim if succeeds {
+    text == result.0 + "," + result.1 and text.parts(',') == [result.0.bytes] + result.1.parts(',')
+  }
+
   (cell, some(rest)) =
     text.cut(',') else fail mistake("expected id,x,y,start,step and at least one sample")
   (cell, rest)
 }
 
 fn read_recording(start_cell: Str, step_cell: Str, cells: Str) -> Recording {
+  claim if succeeds { result.strengths.size == cells.parts(',').size }
+
   start = input.read_time("the start", start_cell)
   step = input.read_time("the step", step_cell)
   if step == 0 { fail mistake("the step must be at least 0.000001 ms") }
@@ -49,16 +69,70 @@ fn read_recording(start_cell: Str, step_cell: Str, cells: Str) -> Recording {
   Recording { start, step, strengths }
 }
 
-// Returns the line for a trace in depth. A sample that wasn't recorded is an empty cell.
-pub fn depth_line(trace: Trace, axis: DepthAxis, samples: [F32?]) -> Text {
+// The cells of a line of output, which ends with a line break.
+spec fn cells_of(line: [u8]) -> [[u8]] {
+  if line.last() == '\n' { line[..line.size - 1].parts(',') } else { [] }
+}
+
+// What has to be true of the line that's printed for a trace. It keeps the header, has a cell for
+// each depth of the axis, and leaves empty exactly the depths that the recording doesn't cover.
+pub spec fn is_in_depth(line: [u8], trace: Trace, stack: Stack, axis: DepthAxis) -> Bool {
+  cells = cells_of(line)
+  cells.size == 5 + axis.count()
+    and cells[..3] == trace.header.parts(',')
+    and every i in 0..axis.count() {
+      (cells[5 + i].size > 0) == is_recorded(trace.recording, stack, axis.first + i * axis.step)
+    }
+}
+
+// Returns the line for this trace, stretched through the stack.
+pub fn Trace.in_depth(self, stack: Stack, axis: DepthAxis) -> Text {
+  claim is_in_depth(result, self, stack, axis)
+  claim result.count_of('\n') == @header.count_of('\n') + 1
+
+  depth_line(self, axis, resample.resample(@recording, stack, axis))
+}
+
+// Whether the cells after the first five are these samples. One that wasn't recorded is empty.
+spec fn has_samples(cells: [[u8]], samples: [F32?]) -> Bool {
+  cells.size == 5 + samples.size and every i in 0..samples.size {
+    if samples[i] is some(strength) {
+      cells[5 + i] == strength_text(strength) and cells[5 + i].size > 0
+    } else {
+      cells[5 + i].size == 0
+    }
+  }
+}
+
+fn depth_line(trace: Trace, axis: DepthAxis, samples: [F32?]) -> Text {
+  spec heading = trace.header.parts(',')
+    + [units.depth_text(axis.first).bytes, units.depth_text(axis.step).bytes]
   claim result.starts_with(trace.header)
+  claim has_samples(cells_of(result), samples) and cells_of(result)[..5] == heading
+  claim result.count_of('\n') == trace.header.count_of('\n') + 1
 
   var line = "{trace.header},{units.depth_text(axis.first)},{units.depth_text(axis.step)}"
-  for sample in samples {
+  for done, sample in samples {
+    invariant has_samples(line.parts(','), samples[..done]) and line.parts(',')[..5] == heading
+    invariant line.count_of('\n') == trace.header.count_of('\n')
+
+    spec before = line
     line.push(',')
-    if sample is some(strength) { line.add("{strength}") }
+    if sample is some(strength) {
+      cell = strength_text(strength)
+      line.add(cell)
+      proof parts_join(before, ',', cell)
+    } else {
+      proof parts_join(before, ',', "")
+    }
   }
 
   line.push('\n')
   line
+}
+
+fn strength_text(strength: F32) -> Text {
+  claim result.size > 0 and not result.has(',') and not result.has('\n')
+
+  "{strength}"
 }

@@ -34,6 +34,8 @@ pub fn Position.text(self) -> Text { "({thousandths_text(@x)}, {thousandths_text
 
 // Writes a depth in meters, to the nearest millimeter.
 pub fn depth_text(depth: Depth) -> Text {
+  claim not result.has(',') and not result.has('\n')
+
   thousandths_text((depth + depth_per_mm / 2) / depth_per_mm)
 }
 

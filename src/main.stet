@@ -77,6 +77,15 @@ fn convert_traces(
   axis: DepthAxis,
   note: fn(Trace, Stack) fails io.Error,
 ) -> List<Text> {
+  // Each line that's printed is for the trace that was just read, through the layers under it.
+  claim before Stdout.write(line) {
+    last traces.read(_) returned trace
+      and traces.is_in_depth(line, trace, model.stack_at(trace.position), axis)
+  } except [note]
+
+  // No trace is skipped, or printed twice.
+  claim if succeeds { Stdout.write.calls.size == traces.read.calls.size } except [note]
+
   var tally = Tally.new("trace")
   io.with_stdout(print => each_trace(file, trace => {
     tally.inspect(model.grid, trace.position, trace.id)
@@ -105,6 +114,8 @@ fn refuse_to_overwrite(options: Options, out: cli.File) {
 
 // Returns how many warnings it gave.
 fn run(options: Options) -> Int {
+  claim never uses Stdout except [convert_traces, io.save_or_print]
+
   axis = options.axis()
   model = read_survey(options)
   for warning in model.warnings { report("warning: {warning}") }

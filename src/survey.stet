@@ -1,7 +1,7 @@
 // The grid and the wells together, which give the stack of layers at any position.
 import ./crossing
 import ./grid { Grid }
-import ./stack { Stack }
+import ./stack { Stack, has_grid_speeds }
 import ./ties { Tie, Ties }
 import ./units { Distance, Position, depth_text }
 import ./warnings { Tally }
@@ -9,8 +9,11 @@ import ./wells { Well }
 
 // `warnings` are those about the grid and the wells, which are known before any trace is read.
 pub type Survey { pub readonly grid: Grid, ties: Ties, pub readonly warnings: List<Text> }
+  claim every tie in @ties.all { tie.layer_count() == @grid.names.size }
 
 pub fn Survey.new(take layers: Grid, drilled: [Well], radius: Distance) -> Survey {
+  proved require every well in drilled { well.tops.size == layers.names.size }
+
   var lines = warnings.about_grid(layers), tally = Tally.new("well"), all = List<Tie>()
   for well in drilled {
     tally.inspect(layers, well.position, well.name)
@@ -32,6 +35,8 @@ pub fn Survey.stack_at(self, position: Position) -> Stack {
 }
 
 fn untied_stack(layers: Grid, position: Position) -> Stack {
+  claim result.layers.size == layers.names.size and has_grid_speeds(result.layers)
+
   Stack.new(crossing.settle(layers.column_at(position)))
 }
 

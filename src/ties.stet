@@ -1,11 +1,13 @@
 // Ties the layers to wells. A well changes only speeds, and by at most a factor of two, so no well
 // can make a later echo shallower.
-import ./stack { Layer, Stack }
-import ./units { Depth, Distance, Position, depth_per_mm, max_speed }
+import ./stack { Layer, Stack, has_grid_speeds }
+import ./units { Depth, Distance, GridSpeed, Position, Speed, depth_per_mm, max_speed }
 import ./wells { Well }
 
-// At the well, the grid makes a layer `thickness` thick, and that needs multiplying by `factor`.
-data Correction { factor: F64, thickness: Depth }
+// At the well, the grid makes a layer `thickness` thick. The well's tops above and below it are
+// `drilled` apart, where the grid has `expected`.
+data Correction { drilled: Depth, expected: Depth, thickness: Depth }
+  where thickness > 0 and expected > 0 and is_within_factor_of_two(drilled, expected)
 
 // A layer has no correction if it's absent at the well, or below the last top that was fitted.
 // `misfits` has the layers whose tops were left out, since no likely speed fits them.
@@ -14,9 +16,15 @@ pub type Tie {
   corrections: List<Correction?>,
   pub readonly misfits: List<Int>,
 }
+  claim @corrections.size > 0 and @corrections[@corrections.size - 1] is none
+
+pub spec fn Tie.layer_count(self) -> Int { @corrections.size }
 
 // `stack` is what the grid gives at the well. The layers between two known tops share one factor.
 pub fn Tie.new(well: Well, stack: Stack) -> Tie {
+  proved require well.tops.size == stack.layers.size
+  claim result.position == well.position and result.layer_count() == stack.layers.size
+
   var corrections = List<Correction?>.filled(well.tops.size, none), misfits = List<Int>()
   var fitted = 0, fitted_depth = 0
   for layer, top in well.tops {
@@ -32,7 +40,7 @@ pub fn Tie.new(well: Well, stack: Stack) -> Tie {
     for between in fitted..layer {
       thickness = thickness_of(stack, between)
       if thickness > 0 {
-        corrections[between] = Correction { factor: F64(drilled) / F64(expected), thickness }
+        corrections[between] = Correction { drilled, expected, thickness }
       }
     }
 
@@ -54,29 +62,93 @@ pub data Ties { all: List<Tie> = [], radius: Distance = 0 }
 // `closeness` is the square of the distance as a share of the radius, so it's 0 only at the well.
 data Nearby { tie: read Tie, closeness: F64 }
 
+// Rounding adds up over the wells near a position, so what's proved of the speeds has a limit.
+pub const most_proved_wells = 1_000_000
+
+// Half of an odd speed may be rounded down.
+pub spec fn is_half_to_twice(tied: [Layer], untied: [Layer]) -> Bool {
+  tied.size == untied.size
+    and every i in 0..tied.size { untied[i].speed / 2 <= tied[i].speed <= 2 * untied[i].speed }
+}
+
 pub fn Ties.adjust(self, stack: Stack, position: Position) -> Stack {
+  proved require has_grid_speeds(stack.layers)
+  proved require every tie in @all { tie.layer_count() == stack.layers.size }
   claim result.layers.size == stack.layers.size
   claim every i in 0..stack.layers.size { result.layers[i].top == stack.layers[i].top }
   claim if every tie in @all { is_beyond(tie.position, position, @radius) } { result == stack }
+  claim if @all.size <= most_proved_wells { is_half_to_twice(result.layers, stack.layers) }
+
+  // A layer keeps its speed unless a well in reach has a correction for it.
+  claim every i in 0..stack.layers.size {
+    if every tie in @all {
+      is_beyond(tie.position, position, @radius) or tie.corrections[i] is none
+    } {
+      result.layers[i].speed == stack.layers[i].speed
+    }
+  }
+
+  nearby = @near(position)
+  if nearby.is_empty() { return stack }
+  Stack.new(List.filled_by(stack.layers.size, i => Layer {
+    top: stack.layers[i].top,
+    speed: tied_speed(nearby, stack, i),
+  }))
+}
+
+fn Ties.near(self, position: Position) -> List<Nearby> {
+  claim result.size <= @all.size
+  claim every well in result {
+    any tie in @all {
+      identical(tie, well.tie) and not is_beyond(tie.position, position, @radius)
+    }
+  }
+
+  claim every well in result {
+    0.0 <= well.closeness <= 1.0 and (well.closeness == 0.0 or well.closeness >= 1e-20)
+  }
 
   var nearby = List<Nearby>()
   reach = i128(@radius) * @radius
   for tie in @all {
-    (dx, dy) = (i128(tie.position.x - position.x), i128(tie.position.y - position.y))
-    squared = dx * dx + dy * dy
-    if squared < reach {
-      nearby.push(Nearby { tie, closeness: F64(squared) / F64(reach) })
+    (dx, dy) = ((tie.position.x - position.x).abs(), (tie.position.y - position.y).abs())
+    if i128(dx) * dx + i128(dy) * dy < reach {
+      nearby.push(Nearby { tie, closeness: closeness_of(dx, dy, @radius) })
     }
   }
 
-  if nearby.is_empty() { return stack }
-  Stack.new(List.filled_by(stack.layers.size, i => {
-    speed = F64(stack.layers[i].speed) * blended_factor(nearby, stack, i)
-    Layer {
-      top: stack.layers[i].top,
-      speed: speed.round().to_int(1, max_speed) else panic("twice a grid's speed is a Speed"),
-    }
-  }))
+  nearby
+}
+
+fn closeness_of(dx: Distance, dy: Distance, radius: Distance) -> F64 {
+  proved require radius > 0
+  claim if dx == 0 and dy == 0 { result == 0.0 } else { 1e-20 <= result <= 1.0 }
+
+  // Just inside a huge radius, rounding could take this past 1.
+  min((F64(dx) * F64(dx) + F64(dy) * F64(dy)) / (F64(radius) * F64(radius)), 1.0)
+}
+
+spec fn can_blend(nearby: [Nearby], stack: Stack, layer: Int) -> Bool {
+  0 <= layer < stack.layers.size and every well in nearby {
+    well.tie.layer_count() == stack.layers.size
+      and (well.closeness == 0.0 or 1e-20 <= well.closeness <= 1.0)
+  }
+}
+
+fn tied_speed(nearby: [Nearby], stack: Stack, layer: Int) -> Speed {
+  proved require can_blend(nearby, stack, layer) and has_grid_speeds(stack.layers)
+  spec untied = stack.layers[layer].speed
+  claim if nearby.size <= most_proved_wells { untied / 2 <= result <= 2 * untied }
+  claim if every well in nearby { well.tie.corrections[layer] is none } { result == untied }
+
+  scaled(stack.layers[layer].speed, blended_factor(nearby, stack, layer))
+}
+
+fn scaled(speed: GridSpeed, factor: F64) -> Speed {
+  claim if 0.49999998 <= factor <= 2.00000002 { speed / 2 <= result <= 2 * speed }
+  claim if factor == 1.0 { result == speed }
+
+  (F64(speed) * factor).round().to_int(1, max_speed) else panic("twice a grid's speed is a Speed")
 }
 
 spec fn is_beyond(a: Position, b: Position, radius: Int) -> Bool {
@@ -85,14 +157,23 @@ spec fn is_beyond(a: Position, b: Position, radius: Int) -> Bool {
 
 // A weighted mean of the wells' factors and the grid's own, which is 1 and has a weight of 1.
 fn blended_factor(nearby: [Nearby], stack: Stack, layer: Int) -> F64 {
+  proved require can_blend(nearby, stack, layer)
+  claim if nearby.size <= most_proved_wells { 0.49999998 <= result <= 2.00000002 }
+  claim if every well in nearby { well.tie.corrections[layer] is none } { result == 1.0 }
+
   var sum = 1.0, weights = 1.0
-  for well in nearby {
+  for done, well in nearby {
+    invariant if done <= most_proved_wells { is_mean(sum, weights, done) }
+    invariant if every i in 0..done { nearby[i].tie.corrections[layer] is none } {
+      sum == 1.0 and weights == 1.0
+    }
+
     correction = well.tie.corrections[layer] else continue
     factor = correction.factor_for(thickness_of(stack, layer))
     if well.closeness == 0.0 { return factor }
 
-    // With this weight, a lone well gets (1 - closeness)² of the say.
-    weight = (1.0 - well.closeness).powi(2) / (well.closeness * (2.0 - well.closeness))
+    weight = weight_for(well.closeness)
+    proof if done < most_proved_wells { mean_of_one_more(sum, weights, done, weight, factor) }
     sum += weight * factor
     weights += weight
   }
@@ -100,9 +181,33 @@ fn blended_factor(nearby: [Nearby], stack: Stack, layer: Int) -> F64 {
   sum / weights
 }
 
+// With this weight, a lone well gets (1 - closeness)² of the say.
+fn weight_for(closeness: F64) -> F64 {
+  proved require 1e-20 <= closeness <= 1.0
+  claim 0.0 <= result <= 1e21
+
+  (1.0 - closeness).powi(2) / (closeness * (2.0 - closeness))
+}
+
+spec fn is_mean(sum: F64, weights: F64, count: Int) -> Bool {
+  0 <= count <= most_proved_wells
+    and 1.0 <= weights <= 1.0 + F64(count) * 2e21
+    and weights * (0.499999999999 - F64(count) * 1e-14) <= sum
+    and sum <= weights * (2.000000000001 + F64(count) * 1e-14)
+}
+
+proof fn mean_of_one_more(sum: F64, weights: F64, count: Int, weight: F64, factor: F64) {
+  require is_mean(sum, weights, count), count < most_proved_wells
+  require 0.0 <= weight <= 1e21, 0.4999999999999 <= factor <= 2.0000000000001
+  claim is_mean(sum + weight * factor, weights + weight, count + 1)
+}
+
 // Where the layer is thicker than at the well, it changes by the same meters and not the same
 // share. Otherwise a small error where a wedge is thin would be a huge one where it's thick.
 fn Correction.factor_for(self, thickness: Depth) -> F64 {
-  if thickness <= @thickness { return @factor }
-  1.0 + (@factor - 1.0) * F64(@thickness) / F64(thickness)
+  claim 0.4999999999999 <= result <= 2.0000000000001
+
+  factor = F64(@drilled) / F64(@expected)
+  if thickness <= @thickness { return factor }
+  1.0 + (factor - 1.0) * F64(@thickness) / F64(thickness)
 }

@@ -11,8 +11,14 @@ Row is csv.Csv
 
 // No two of the wells that this returns are at the same position.
 pub fn read(text: Str, layer_names: [Text]) -> List<Well> {
+  claim if succeeds {
+    every well in result { well.tops.size == layer_names.size }
+  }
+
   var wells = Map<Text, Well>(), names = Map<Position, Text>()
   input.each_row<Row>(text, row => {
+    invariant every _, well in wells { well.tops.size == layer_names.size }
+
     position = input.read_position(row.x, row.y)
     layer = layer_names.find(row.layer) else fail mistake("the grid has no layer \"{row.layer}\"")
     if row.well.is_empty() { fail mistake("the well has no name") }

@@ -2,7 +2,7 @@
 import ./crossing
 import ./grid { Grid }
 import ./stack { Stack, has_grid_speeds }
-import ./ties { Tie, Ties }
+import ./ties { Tie, Ties, is_beyond, is_half_to_twice, most_proved_wells }
 import ./units { Distance, Position, depth_text }
 import ./warnings { Tally }
 import ./wells { Well }
@@ -13,6 +13,8 @@ pub type Survey { pub readonly grid: Grid, ties: Ties, pub readonly warnings: Li
 
 pub fn Survey.new(take layers: Grid, drilled: [Well], radius: Distance) -> Survey {
   proved require every well in drilled { well.tops.size == layers.names.size }
+  claim identical(result.grid, old layers) and result.ties.radius == radius
+  claim result.ties.all.map(tie => tie.position) == drilled.map(well => well.position)
 
   var lines = warnings.about_grid(layers), tally = Tally.new("well"), all = List<Tie>()
   for well in drilled {
@@ -31,11 +33,27 @@ pub fn Survey.new(take layers: Grid, drilled: [Well], radius: Distance) -> Surve
 }
 
 pub fn Survey.stack_at(self, position: Position) -> Stack {
+  spec column = @grid.column_at(position)
+  claim result.layers.size == @grid.names.size
+
+  // Each top is at the grid's time, unless one above it is later.
+  claim every i in 1..column.size {
+    result.layers[i].top == max(column[i].top, result.layers[i - 1].top)
+  }
+
+  // Each speed is the grid's, which wells in reach may change by up to a factor of two.
+  claim if every tie in @ties.all { is_beyond(tie.position, position, @ties.radius) } {
+    every i in 0..column.size { result.layers[i].speed == column[i].speed }
+  }
+
+  claim if @ties.all.size <= most_proved_wells { is_half_to_twice(result.layers, column) }
+
   @ties.adjust(untied_stack(@grid, position), position)
 }
 
 fn untied_stack(layers: Grid, position: Position) -> Stack {
   claim result.layers.size == layers.names.size and has_grid_speeds(result.layers)
+  claim result.layers == crossing.settle(layers.column_at(position))
 
   Stack.new(crossing.settle(layers.column_at(position)))
 }

@@ -141,17 +141,24 @@ fn tied_speed(nearby: [Nearby], stack: Stack, layer: Int) -> Speed {
   claim if nearby.size <= most_proved_wells { untied / 2 <= result <= 2 * untied }
   claim if every well in nearby { well.tie.corrections[layer] is none } { result == untied }
 
-  scaled(stack.layers[layer].speed, blended_factor(nearby, stack, layer))
+  speed = scaled(stack.layers[layer].speed, blended_factor(nearby, stack, layer))
+
+  // So the panic is only there for more wells than that.
+  prove if nearby.size <= most_proved_wells { speed is not none }
+  speed else panic("twice a grid's speed is a Speed")
 }
 
-fn scaled(speed: GridSpeed, factor: F64) -> Speed {
-  claim if 0.49999998 <= factor <= 2.00000002 { speed / 2 <= result <= 2 * speed }
+fn scaled(speed: GridSpeed, factor: F64) -> Speed? {
+  claim if 0.49999998 <= factor <= 2.00000002 {
+    result is some(tied) and speed / 2 <= tied <= 2 * speed
+  }
+
   claim if factor == 1.0 { result == speed }
 
-  (F64(speed) * factor).round().to_int(1, max_speed) else panic("twice a grid's speed is a Speed")
+  (F64(speed) * factor).round().to_int(1, max_speed)
 }
 
-spec fn is_beyond(a: Position, b: Position, radius: Int) -> Bool {
+pub spec fn is_beyond(a: Position, b: Position, radius: Int) -> Bool {
   (a.x - b.x) * (a.x - b.x) + (a.y - b.y) * (a.y - b.y) >= radius * radius
 }
 

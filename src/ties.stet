@@ -1,5 +1,7 @@
 // Ties the layers to wells. A well changes only speeds, and by at most a factor of two, so no well
 // can make a later echo shallower.
+part proofs/ties
+
 import ./stack { Layer, Stack, has_grid_speeds }
 import ./units { Depth, Distance, GridSpeed, Position, Speed, depth_per_mm, max_speed }
 import ./wells { Well }
@@ -20,28 +22,127 @@ pub type Tie {
 
 pub spec fn Tie.layer_count(self) -> Int { @corrections.size }
 
+// Whether each of the first `count` layers that has a correction is scaled by it. That's what
+// happens at the well, where no layer is thicker than at the well.
+spec fn follows(tied: Stack, stack: Stack, corrections: [Correction?], count: Int) -> Bool {
+  count <= corrections.size
+    and corrections.size == stack.layers.size
+    and is_half_to_twice(tied.layers, stack.layers)
+    and (every i in 0..stack.layers.size { tied.layers[i].top == stack.layers[i].top })
+    and every i in 0..count {
+      if corrections[i] is some(correction)
+          and correction.thickness == stack.top_depths[i + 1] - stack.top_depths[i] {
+        is_scaled(
+          tied.layers[i].speed,
+          stack.layers[i].speed,
+          correction.drilled,
+          correction.expected,
+        )
+      }
+    }
+}
+
+// To within 1 mm/s.
+spec fn is_scaled(tied: Int, untied: Int, drilled: Int, expected: Int) -> Bool {
+  (tied * expected - untied * drilled).abs() <= expected
+}
+
+pub spec fn Tie.is_followed_by(self, tied: Stack, stack: Stack) -> Bool {
+  follows(tied, stack, @corrections, @corrections.size - 1)
+}
+
+// Speeds are rounded to 1 mm/s, so a top may miss by 0.5 mm for each second of its echo time, which
+// as a Depth is the Time itself. It may miss by 2 mm more, under a sliver that the well lacks.
+pub spec fn is_met(tied: Stack, layer: Int, depth: Int) -> Bool {
+  0 <= layer < tied.layers.size
+    and (tied.top_depths[layer] - depth).abs() <= tied.layers[layer].top + 2 * depth_per_mm
+}
+
+spec fn meets_tops(tied: Stack, tops: [Depth?], misfits: [Int], count: Int) -> Bool {
+  count <= tops.size and every layer in 0..count {
+    if tops[layer] is some(depth) { misfits.has(layer) or is_met(tied, layer, depth) }
+  }
+}
+
+// Whether following this tie brings each of the well's tops, but for the misfits, to its depth.
+pub spec fn Tie.fits(self, well: Well, stack: Stack) -> Bool {
+  every tied: Stack {
+    if @is_followed_by(tied, stack) { meets_tops(tied, well.tops, @misfits, well.tops.size) }
+  }
+}
+
 // `stack` is what the grid gives at the well. The layers between two known tops share one factor.
 pub fn Tie.new(well: Well, stack: Stack) -> Tie {
   proved require well.tops.size == stack.layers.size
   claim result.position == well.position and result.layer_count() == stack.layers.size
+  claim result.fits(well, stack)
+  claim every layer in result.misfits {
+    0 <= layer < well.tops.size and well.tops[layer] is not none
+  }
 
   var corrections = List<Correction?>.filled(well.tops.size, none), misfits = List<Int>()
   var fitted = 0, fitted_depth = 0
   for layer, top in well.tops {
+    invariant 0 <= fitted <= max(layer - 1, 0) and corrections.size == well.tops.size
+    invariant every i in fitted..corrections.size { corrections[i] is none }
+    invariant every tied: Stack {
+      if follows(tied, stack, corrections, fitted) {
+        (tied.top_depths[fitted] - fitted_depth).abs() <= tied.layers[fitted].top
+          and meets_tops(tied, well.tops, misfits, layer)
+      }
+    }
+
     depth = top else continue
     drilled = depth - fitted_depth
     expected = stack.top_depths[layer] - stack.top_depths[fitted]
+    prove every tied: Stack {
+      if follows(tied, stack, corrections, fitted) {
+        0 <= tied.top_depths[layer] - tied.top_depths[fitted] <= 2 * expected
+      }
+    } by {
+      at_most_doubled(tied, stack, fitted, layer)
+    }
+
     if drilled == 0 and expected < depth_per_mm { continue }  // Both say that nothing lies between.
     if not is_within_factor_of_two(drilled, expected) {
       misfits.push(layer)
       continue
     }
 
+    spec earlier = corrections
     for between in fitted..layer {
+      invariant corrections.size == earlier.size
+      invariant every i in 0..corrections.size {
+        if fitted <= i < between and thickness_of(stack, i) > 0 {
+          corrections[i] is some(made)
+            and made.drilled == drilled
+            and made.expected == expected
+            and made.thickness == thickness_of(stack, i)
+        } else {
+          corrections[i] == earlier[i]
+        }
+      }
+
       thickness = thickness_of(stack, between)
       if thickness > 0 {
         corrections[between] = Correction { drilled, expected, thickness }
       }
+    }
+
+    prove every tied: Stack {
+      if follows(tied, stack, corrections, layer) {
+        (tied.top_depths[layer] - depth).abs() <= tied.layers[layer].top
+          and meets_tops(tied, well.tops, misfits, layer + 1)
+      }
+    } by {
+      prove follows(tied, stack, earlier, fitted)
+      scaled_alike(tied, stack, fitted, layer, drilled, expected)
+      cancel(
+        tied.top_depths[layer] - tied.top_depths[fitted],
+        drilled,
+        tied.layers[layer].top - tied.layers[fitted].top,
+        expected,
+      )
     }
 
     (fitted, fitted_depth) = (layer, depth)
@@ -194,19 +295,6 @@ fn weight_for(closeness: F64) -> F64 {
   claim 0.0 <= result <= 1e21
 
   (1.0 - closeness).powi(2) / (closeness * (2.0 - closeness))
-}
-
-spec fn is_mean(sum: F64, weights: F64, count: Int) -> Bool {
-  0 <= count <= most_proved_wells
-    and 1.0 <= weights <= 1.0 + F64(count) * 2e21
-    and weights * (0.499999999999 - F64(count) * 1e-14) <= sum
-    and sum <= weights * (2.000000000001 + F64(count) * 1e-14)
-}
-
-proof fn mean_of_one_more(sum: F64, weights: F64, count: Int, weight: F64, factor: F64) {
-  require is_mean(sum, weights, count), count < most_proved_wells
-  require 0.0 <= weight <= 1e21, 0.4999999999999 <= factor <= 2.0000000000001
-  claim is_mean(sum + weight * factor, weights + weight, count + 1)
 }
 
 // Where the layer is thicker than at the well, it changes by the same meters and not the same

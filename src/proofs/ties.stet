@@ -1,0 +1,72 @@
+// The lemmas about wells.
+part of ties
+
+// Whether `sum / weights` is from a half to two, but for the rounding in `count` steps.
+spec fn is_mean(sum: F64, weights: F64, count: Int) -> Bool {
+  0 <= count <= most_proved_wells
+    and 1.0 <= weights <= 1.0 + F64(count) * 2e21
+    and weights * (0.499999999999 - F64(count) * 1e-14) <= sum
+    and sum <= weights * (2.000000000001 + F64(count) * 1e-14)
+}
+
+proof fn mean_of_one_more(sum: F64, weights: F64, count: Int, weight: F64, factor: F64) {
+  require is_mean(sum, weights, count), count < most_proved_wells
+  require 0.0 <= weight <= 1e21, 0.4999999999999 <= factor <= 2.0000000000001
+  claim is_mean(sum + weight * factor, weights + weight, count + 1)
+}
+
+spec fn has_same_tops(tied: Stack, stack: Stack) -> Bool {
+  tied.layers.size == stack.layers.size
+    and every i in 0..stack.layers.size { tied.layers[i].top == stack.layers[i].top }
+}
+
+proof fn at_most_doubled(tied: Stack, stack: Stack, upper: Int, lower: Int) {
+  require has_same_tops(tied, stack), is_half_to_twice(tied.layers, stack.layers)
+  require 0 <= upper <= lower < stack.layers.size
+  claim 0
+    <= tied.top_depths[lower] - tied.top_depths[upper]
+    <= 2 * (stack.top_depths[lower] - stack.top_depths[upper])
+
+  if upper < lower {
+    at_most_doubled(tied, stack, upper, lower - 1)
+    time = stack.layers[lower].top - stack.layers[lower - 1].top
+    prove 0 <= time * tied.layers[lower - 1].speed <= 2 * (time * stack.layers[lower - 1].speed)
+  }
+}
+
+// Scaling the speeds between two tops scales the distance between them.
+proof fn scaled_alike(
+  tied: Stack,
+  stack: Stack,
+  upper: Int,
+  lower: Int,
+  drilled: Int,
+  expected: Int,
+) {
+  require has_same_tops(tied, stack), 0 <= upper <= lower < stack.layers.size, expected > 0
+  require every i in upper..lower {
+    stack.top_depths[i + 1] <= stack.top_depths[i]
+      or is_scaled(tied.layers[i].speed, stack.layers[i].speed, drilled, expected)
+  }
+
+  claim (
+    (tied.top_depths[lower] - tied.top_depths[upper]) * expected
+      - (stack.top_depths[lower] - stack.top_depths[upper]) * drilled
+  ).abs() <= (stack.layers[lower].top - stack.layers[upper].top) * expected
+
+  if upper < lower {
+    scaled_alike(tied, stack, upper, lower - 1, drilled, expected)
+    time = stack.layers[lower].top - stack.layers[lower - 1].top
+    error = tied.layers[lower - 1].speed * expected - stack.layers[lower - 1].speed * drilled
+    prove tied.top_depths[lower] == tied.top_depths[lower - 1] + time * tied.layers[lower - 1].speed
+    prove stack.top_depths[lower]
+      == stack.top_depths[lower - 1] + time * stack.layers[lower - 1].speed
+    prove time == 0 or (time > 0 and error.abs() <= expected)
+    prove -time * expected <= time * error <= time * expected
+  }
+}
+
+proof fn cancel(found: Int, drilled: Int, slack: Int, expected: Int) {
+  require expected > 0, (found * expected - expected * drilled).abs() <= slack * expected
+  claim (found - drilled).abs() <= slack
+}

@@ -31,6 +31,9 @@
   crosses several counts for each pair, and `--boundaries` names the one that it crosses the most.
 - The layers between two of a well's tops are scaled alike. The well leaves alone the speeds of
   layers that are absent there, or that lie below its last top.
+- Speeds are rounded to 1 mm/s, so a well's top may be missed by up to 0.5 mm for each second of its
+  echo time. Where the well has nothing between two tops and the grid has under 1 mm, they count as
+  agreeing, which may add 2 mm.
 - A well's top that needs less than half or more than twice the grid's speeds, from the last top
   that fitted, is left out with a warning. That covers tops that are out of order, and a layer that
   only one of the grid and the well has.

@@ -3,7 +3,7 @@ import cli
 import io
 import system
 import ./boundaries
-import ./grid
+import ./grid { Grid }
 import ./input { Mistake, mistake }
 import ./resample { DepthAxis }
 import ./stack { Stack }
@@ -44,18 +44,19 @@ fn Options.axis(self) -> DepthAxis {
 }
 
 fn read_survey(options: Options) -> Survey {
-  layers = read_table(options.grid, text => grid.read(text))
+  layers = read_grid(options.grid)
   (some(file), some(meters)) = (options.wells, options.radius) else return Survey.new(layers, [], 0)
 
   radius = input.read_distance("--radius", meters)
   if radius == 0 { fail mistake("--radius must be at least 0.001 m") }
-  drilled = read_table(file, text => wells.read(text, layers.names))
+  text = io.read_text(file.path())
+  drilled = wells.read(text, layers.names) catch e { fail e.in_file(file.text()) }
   Survey.new(layers, drilled, radius)
 }
 
-fn read_table<T: Owned>(file: cli.File, parse: fn(Str) -> T fails Mistake) -> T {
+fn read_grid(file: cli.File) -> Grid {
   text = io.read_text(file.path())
-  parse(text) catch e { fail e.in_file(file.text()) }
+  grid.read(text) catch e { fail e.in_file(file.text()) }
 }
 
 // Holds only one trace at a time, so a survey can be larger than memory.

@@ -58,7 +58,7 @@ pub spec fn is_met(tied: Stack, layer: Int, depth: Int) -> Bool {
     and (tied.top_depths[layer] - depth).abs() <= tied.layers[layer].top + 2 * depth_per_mm
 }
 
-spec fn meets_tops(tied: Stack, tops: [Depth?], misfits: [Int], count: Int) -> Bool {
+pub spec fn meets_tops(tied: Stack, tops: [Depth?], misfits: [Int], count: Int) -> Bool {
   count <= tops.size and every layer in 0..count {
     if tops[layer] is some(depth) { misfits.has(layer) or is_met(tied, layer, depth) }
   }
@@ -172,6 +172,17 @@ pub spec fn is_half_to_twice(tied: [Layer], untied: [Layer]) -> Bool {
     and every i in 0..tied.size { untied[i].speed / 2 <= tied[i].speed <= 2 * untied[i].speed }
 }
 
+pub spec fn are_apart(all: [Tie]) -> Bool {
+  every j in 0..all.size, i in 0..j { all[i].position != all[j].position }
+}
+
+// Whether the position is at this well, and at no other.
+spec fn is_at(nearby: [Nearby], tie: Tie) -> Bool {
+  (any well in nearby { well.closeness == 0.0 }) and every well in nearby {
+    if well.closeness == 0.0 { well.tie.corrections == tie.corrections }
+  }
+}
+
 pub fn Ties.adjust(self, stack: Stack, position: Position) -> Stack {
   proved require has_grid_speeds(stack.layers)
   proved require every tie in @all { tie.layer_count() == stack.layers.size }
@@ -186,6 +197,13 @@ pub fn Ties.adjust(self, stack: Stack, position: Position) -> Stack {
       is_beyond(tie.position, position, @radius) or tie.corrections[i] is none
     } {
       result.layers[i].speed == stack.layers[i].speed
+    }
+  }
+
+  // At a well, its corrections apply in full, whatever the other wells say.
+  claim if 0 < @radius and @all.size <= most_proved_wells and are_apart(@all) {
+    every tie in @all {
+      if tie.position == position { tie.is_followed_by(result, stack) }
     }
   }
 
@@ -209,9 +227,27 @@ fn Ties.near(self, position: Position) -> List<Nearby> {
     0.0 <= well.closeness <= 1.0 and (well.closeness == 0.0 or well.closeness >= 1e-20)
   }
 
+  claim if 0 < @radius and are_apart(@all) {
+    every tie in @all {
+      if tie.position == position { is_at(result, tie) }
+    }
+  }
+
   var nearby = List<Nearby>()
   reach = i128(@radius) * @radius
-  for tie in @all {
+  for done, tie in @all {
+    invariant every well in nearby {
+      if well.closeness == 0.0 {
+        any i in 0..done {
+          @all[i].position == position and well.tie.corrections == @all[i].corrections
+        }
+      }
+    }
+
+    invariant if 0 < @radius and any i in 0..done { @all[i].position == position } {
+      any well in nearby { well.closeness == 0.0 }
+    }
+
     (dx, dy) = ((tie.position.x - position.x).abs(), (tie.position.y - position.y).abs())
     if i128(dx) * dx + i128(dy) * dy < reach {
       nearby.push(Nearby { tie, closeness: closeness_of(dx, dy, @radius) })
@@ -236,13 +272,41 @@ spec fn can_blend(nearby: [Nearby], stack: Stack, layer: Int) -> Bool {
   }
 }
 
+// Whether the position is at a well that has this correction, and where the layer is as thick.
+spec fn is_in_full(nearby: [Nearby], stack: Stack, layer: Int, correction: Correction) -> Bool {
+  0 <= layer < stack.layers.size - 1
+    and correction.thickness == stack.top_depths[layer + 1] - stack.top_depths[layer]
+    and (any well in nearby { well.closeness == 0.0 })
+    and every well in nearby {
+      if well.closeness == 0.0 {
+        layer < well.tie.corrections.size and well.tie.corrections[layer] == correction
+      }
+    }
+}
+
 fn tied_speed(nearby: [Nearby], stack: Stack, layer: Int) -> Speed {
   proved require can_blend(nearby, stack, layer) and has_grid_speeds(stack.layers)
   spec untied = stack.layers[layer].speed
   claim if nearby.size <= most_proved_wells { untied / 2 <= result <= 2 * untied }
   claim if every well in nearby { well.tie.corrections[layer] is none } { result == untied }
+  claim every full: Correction {
+    if is_in_full(nearby, stack, layer, full) {
+      is_scaled(result, untied, full.drilled, full.expected)
+    }
+  }
 
   speed = scaled(stack.layers[layer].speed, blended_factor(nearby, stack, layer))
+
+  prove every full: Correction {
+    if is_in_full(nearby, stack, layer, full) {
+      speed is some(tied) and is_scaled(tied, untied, full.drilled, full.expected)
+    }
+  } by {
+    prove 0.49999998 <= F64(full.drilled) / F64(full.expected) <= 2.00000002
+    if speed is some(tied) {
+      scaling_by_a_ratio(tied, untied, full.drilled, full.expected)
+    }
+  }
 
   // So the panic is only there for more wells than that.
   prove if nearby.size <= most_proved_wells { speed is not none }
@@ -251,7 +315,9 @@ fn tied_speed(nearby: [Nearby], stack: Stack, layer: Int) -> Speed {
 
 fn scaled(speed: GridSpeed, factor: F64) -> Speed? {
   claim if 0.49999998 <= factor <= 2.00000002 {
-    result is some(tied) and speed / 2 <= tied <= 2 * speed
+    result is some(tied)
+      and speed / 2 <= tied <= 2 * speed
+      and (F64(tied) - F64(speed) * factor).abs() <= 0.51
   }
 
   claim if factor == 1.0 { result == speed }
@@ -268,12 +334,21 @@ fn blended_factor(nearby: [Nearby], stack: Stack, layer: Int) -> F64 {
   proved require can_blend(nearby, stack, layer)
   claim if nearby.size <= most_proved_wells { 0.49999998 <= result <= 2.00000002 }
   claim if every well in nearby { well.tie.corrections[layer] is none } { result == 1.0 }
+  claim every full: Correction {
+    if is_in_full(nearby, stack, layer, full) {
+      identical(result, F64(full.drilled) / F64(full.expected))
+    }
+  }
 
   var sum = 1.0, weights = 1.0
   for done, well in nearby {
     invariant if done <= most_proved_wells { is_mean(sum, weights, done) }
     invariant if every i in 0..done { nearby[i].tie.corrections[layer] is none } {
       sum == 1.0 and weights == 1.0
+    }
+
+    invariant every i in 0..done {
+      nearby[i].closeness != 0.0 or nearby[i].tie.corrections[layer] is none
     }
 
     correction = well.tie.corrections[layer] else continue
@@ -301,6 +376,7 @@ fn weight_for(closeness: F64) -> F64 {
 // share. Otherwise a small error where a wedge is thin would be a huge one where it's thick.
 fn Correction.factor_for(self, thickness: Depth) -> F64 {
   claim 0.4999999999999 <= result <= 2.0000000000001
+  claim if thickness <= @thickness { identical(result, F64(@drilled) / F64(@expected)) }
 
   factor = F64(@drilled) / F64(@expected)
   if thickness <= @thickness { return factor }

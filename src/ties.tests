@@ -53,3 +53,18 @@ test "a top that no likely speed fits is left out, and the next is still used" {
   expect tie_at(0, tops, [none, 50, 250, none]).misfits.is_empty()
   expect tie_at(0, [0, 100, 100], [5, 100, 101]).misfits == [0, 2]
 }
+
+test "speeds are whole mm/s, so a very late top is met less closely" {
+  tops = [0, 200_000]
+  expect tops_at(0, tops, [tie_at(0, tops, [none, 200_001])]) == "0 200001"
+
+  drilled: List<Depth?> = [none, 200_000 * meter + 49 * depth_per_mm]
+  tie = Tie.new(Well { name: "W", position: at(0), tops: drilled }, stack_of(tops))
+  expect tie.misfits.is_empty() and tops_at(0, tops, [tie]) == "0 200000"
+}
+
+test "just inside the largest radius, a well has no effect" {
+  all = [tie_at(0, [0, 100], [none, 200])]
+  edge = Position { x: 3_999_999_999, y: 89_442 }
+  expect Ties { all, radius: 4_000_000_000 }.adjust(stack_of([0, 100]), edge) == stack_of([0, 100])
+}

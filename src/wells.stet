@@ -9,7 +9,10 @@ pub data Well { name: Text, position: Position, tops: List<Depth?> }
 data Row { well: Text, x: Text, y: Text, layer: Text, top_m: Text }
 Row is csv.Csv
 
-// No two of the wells that this returns are at the same position.
+pub spec fn are_apart(all: [Well]) -> Bool {
+  every j in 0..all.size, i in 0..j { all[i].position != all[j].position }
+}
+
 pub fn read(text: Str, layer_names: [Text]) -> List<Well> {
   claim if succeeds {
     every well in result { well.tops.size == layer_names.size }
@@ -18,6 +21,7 @@ pub fn read(text: Str, layer_names: [Text]) -> List<Well> {
   var wells = Map<Text, Well>(), names = Map<Position, Text>()
   input.each_row<Row>(text, row => {
     invariant every _, well in wells { well.tops.size == layer_names.size }
+    invariant every name, well in wells { names.get(well.position) == name }
 
     position = input.read_position(row.x, row.y)
     layer = layer_names.find(row.layer) else fail mistake("the grid has no layer \"{row.layer}\"")

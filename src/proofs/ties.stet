@@ -70,3 +70,9 @@ proof fn cancel(found: Int, drilled: Int, slack: Int, expected: Int) {
   require expected > 0, (found * expected - expected * drilled).abs() <= slack * expected
   claim (found - drilled).abs() <= slack
 }
+
+proof fn scaling_by_a_ratio(tied: Speed, speed: GridSpeed, drilled: Depth, expected: Depth) {
+  require expected > 0, drilled <= 2 * expected, expected <= 2 * drilled
+  require (F64(tied) - F64(speed) * (F64(drilled) / F64(expected))).abs() <= 0.51
+  claim is_scaled(tied, speed, drilled, expected)
+}

@@ -129,7 +129,13 @@ pub fn Grid.node_positions(self) -> List<Position> {
 }
 
 pub fn Grid.covers(self, position: Position) -> Bool {
+  claim result == (is_amid(@xs, position.x) and is_amid(@ys, position.y))
+
   spans(@xs, position.x) and spans(@ys, position.y)
+}
+
+spec fn is_amid(lines: [Coordinate], at: Int) -> Bool {
+  lines.size == 1 or ((any line in lines { line <= at }) and any line in lines { line >= at })
 }
 
 // A grid with a single line says that the layers don't vary in that direction.

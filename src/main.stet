@@ -87,15 +87,15 @@ fn convert_traces(
   // No trace is skipped, or printed twice.
   claim if succeeds { Stdout.write.calls.size == traces.read.calls.size } except [note]
 
-  var tally = Tally.new("trace")
+  var tally = Tally.new("trace", model.grid)
   io.with_stdout(print => each_trace(file, trace => {
-    tally.inspect(model.grid, trace.position, trace.id)
+    tally.inspect(trace.position, trace.id)
     stack = model.stack_at(trace.position)
     print(trace.in_depth(stack, axis))
     note(trace, stack)
   }))
 
-  tally.lines(model.grid)
+  tally.lines()
 }
 
 fn refuse_to_overwrite(options: Options, out: cli.File) {

@@ -32,7 +32,7 @@ pub fn Survey.new(take layers: Grid, drilled: [Well], radius: Distance) -> Surve
     }
   }
 
-  var lines = warnings.about_grid(layers), tally = Tally.new("well"), all = List<Tie>()
+  var lines = warnings.about_grid(layers), tally = Tally.new("well", layers), all = List<Tie>()
   for done, well in drilled {
     invariant all.size == done
     invariant every i in 0..done { is_tie_for(all[i], drilled[i], layers) }
@@ -40,7 +40,7 @@ pub fn Survey.new(take layers: Grid, drilled: [Well], radius: Distance) -> Surve
       is_warned_of(lines, layers, drilled[i], layer)
     }
 
-    tally.inspect(layers, well.position, well.name)
+    tally.inspect(well.position, well.name)
     stack = untied_stack(layers, well.position)
     tie = Tie.new(well, stack)
     for told, layer in tie.misfits {
@@ -56,7 +56,7 @@ pub fn Survey.new(take layers: Grid, drilled: [Well], radius: Distance) -> Surve
     all.push(tie)
   }
 
-  lines.append(tally.lines(layers))
+  lines.append(tally.lines())
   prove every i in 0..drilled.size, layer in all[i].misfits {
     is_warned_of(lines, layers, drilled[i], layer)
   }

@@ -64,9 +64,9 @@ test "each sample has the model's strength" (ground: Ground, shot: Shot) {
 
 test "a crossing is reported exactly where there is one" (ground: Ground, spot: Spot) {
   layers = grid.read(ground.text())
-  var tally = Tally.new("trace")
-  tally.inspect(layers, position_of(spot), "t")
-  expect tally.lines(layers).any(line => line.contains("crosses")) == ground.is_crossed(spot)
+  var tally = Tally.new("trace", layers)
+  tally.inspect(position_of(spot), "t")
+  expect tally.lines().any(line => line.contains("crosses")) == ground.is_crossed(spot)
   expect without_wells(ground).warnings.is_empty()
     == not ground.nodes().any(node => ground.is_crossed(node))
 }

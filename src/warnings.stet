@@ -2,6 +2,7 @@
 // each kind of trouble gets one line, with its worst or first example.
 import ./crossing
 import ./grid { Grid }
+import ./stack { Layer }
 import ./units { Position, Time }
 
 data Crossed { count: Int, worst: Time, worst_place: Text }
@@ -9,12 +10,40 @@ data Outside { count: Int, first_place: Text }
 
 // `noun` says what the places are, such as "trace". `crossed` is keyed by the upper and lower
 // layer.
-pub type Tally { noun: Text, crossed: Map<(Int, Int), Crossed> = Map(), outside: Outside? = none }
+pub type Tally {
+  noun: Text,
+  grid: read Grid,
+  crossed: Map<(Int, Int), Crossed> = Map(),
+  outside: Outside? = none,
+}
+  claim every pair, _ in @crossed { 0 <= pair.0 < pair.1 < @grid.names.size }
 
-pub fn Tally.new(noun: Str) -> Tally { Tally { noun } }
+pub fn Tally.new(noun: Str, layers: Grid) -> Tally { Tally { noun, grid: layers } }
 
-pub fn Tally.inspect(edit self, layers: Grid, position: Position, place: Str) {
-  if not layers.covers(position) {
+pub fn Tally.inspect(edit self, position: Position, place: Str) {
+  spec layers = (old @grid).column_at(position)
+  claim identical(@grid, old @grid)
+
+  // Each pair of tops that cross here is counted once, and no other pair is.
+  claim every lower in 0..layers.size, upper in 0..lower {
+    follows(
+      @crossed.get((upper, lower)),
+      (old @crossed).get((upper, lower)),
+      layers[upper].top - layers[lower].top,
+      place,
+    )
+  }
+
+  claim if @grid.covers(position) {
+    @outside == old @outside
+  } else {
+    @outside is some(now) and match old @outside {
+      some(was) => now.count == was.count + 1 and now.first_place == was.first_place
+      none => now.count == 1 and now.first_place == place
+    }
+  }
+
+  if not @grid.covers(position) {
     if edit @outside is some(outside) {
       outside.count += 1
     } else {
@@ -22,25 +51,90 @@ pub fn Tally.inspect(edit self, layers: Grid, position: Position, place: Str) {
     }
   }
 
-  column = layers.column_at(position)
+  column = @grid.column_at(position)
   for lower, found in crossing.find(column) {
-    if found is none { continue }
-    for upper in 0..lower {
-      overlap = column[upper].top - column[lower].top
-      if overlap <= 0 { continue }
-      edit seen =
-        @crossed.get_or_insert((upper, lower), Crossed { count: 0, worst: 0, worst_place: "" })
-      seen.count += 1
-      if overlap > seen.worst { (seen.worst, seen.worst_place) = (overlap, place) }
+    invariant every pair, _ in @crossed { 0 <= pair.0 < pair.1 < column.size }
+    invariant every below in 0..column.size, above in 0..below {
+      follows(
+        @crossed.get((above, below)),
+        (old @crossed).get((above, below)),
+        if below < lower { column[above].top - column[below].top } else { 0 },
+        place,
+      )
     }
+
+    if found is not none { count_crossings(edit @crossed, column, lower, place) }
   }
 }
 
-pub fn Tally.lines(self, layers: Grid) -> List<Text> {
+// Whether `now` is what `was` becomes at a place where two tops overlap by this much, if at all.
+spec fn follows(now: Crossed?, was: Crossed?, overlap: Int, place: [u8]) -> Bool {
+  if overlap <= 0 { return now == was }
+  some(after) = now else return false
+  match was {
+    some(earlier) => after.count == earlier.count + 1
+      and after.worst == max(Int(earlier.worst), overlap)
+      and after.worst_place
+        == if overlap > earlier.worst { place } else { earlier.worst_place.bytes }
+    none => after.count == 1 and after.worst == overlap and after.worst_place == place
+  }
+}
+
+// Counts the top of layer `lower` against each of those above it.
+fn count_crossings(
+  edit crossed: Map<(Int, Int), Crossed>,
+  column: [Layer],
+  lower: Int,
+  place: Str,
+) {
+  proved require 0 <= lower < column.size
+  claim every pair: (Int, Int) {
+    follows(
+      crossed.get(pair),
+      (old crossed).get(pair),
+      overlap_of(pair, column, lower, lower),
+      place,
+    )
+  }
+
+  for upper in 0..lower {
+    invariant every pair: (Int, Int) {
+      follows(
+        crossed.get(pair),
+        (old crossed).get(pair),
+        overlap_of(pair, column, lower, upper),
+        place,
+      )
+    }
+
+    overlap = column[upper].top - column[lower].top
+    if overlap <= 0 { continue }
+    edit seen =
+      crossed.get_or_insert((upper, lower), Crossed { count: 0, worst: 0, worst_place: "" })
+    seen.count += 1
+    if overlap > seen.worst { (seen.worst, seen.worst_place) = (overlap, place) }
+  }
+}
+
+// A pair's overlap if it's of layer `lower` and one of the first `count`, and otherwise 0.
+spec fn overlap_of(pair: (Int, Int), column: [Layer], lower: Int, count: Int) -> Int {
+  if pair.1 == lower and 0 <= pair.0 < count <= lower < column.size {
+    column[pair.0].top - column[lower].top
+  } else {
+    0
+  }
+}
+
+pub fn Tally.lines(self) -> List<Text> {
+  claim result.size == @crossed.size + if @outside is none { 0 } else { 1 }
+  claim every pair, _ in @crossed {
+    tells_of_crossing(result, @grid.names[pair.0], @grid.names[pair.1])
+  }
+
   var lines = List<Text>()
   for (upper, lower), seen in @crossed {
     lines.push(
-      "the top of {layers.names[lower]} crosses above the top of {layers.names[upper]} "
+      "the top of {@grid.names[lower]} crosses above the top of {@grid.names[upper]} "
         + "at {@counted(seen.count)}, by up to {units.time_text(seen.worst)} ms at {seen.worst_place}"
     )
   }
@@ -55,11 +149,17 @@ pub fn Tally.lines(self, layers: Grid) -> List<Text> {
   lines
 }
 
+spec fn tells_of_crossing(lines: [Text], upper: Str, lower: Str) -> Bool {
+  any line in lines {
+    line.starts_with("the top of {lower} crosses above the top of {upper} ")
+  }
+}
+
 fn Tally.counted(self, count: Int) -> Text { count.with_noun(@noun, "{@noun}s") }
 
 // Tops can only cross between nodes if they cross at one, so this shows where to mend the grid.
 pub fn about_grid(layers: Grid) -> List<Text> {
-  var tally = Tally.new("grid node")
-  for position in layers.node_positions() { tally.inspect(layers, position, position.text()) }
-  tally.lines(layers)
+  var tally = Tally.new("grid node", layers)
+  for position in layers.node_positions() { tally.inspect(position, position.text()) }
+  tally.lines()
 }

@@ -123,9 +123,19 @@ fn node_at(position: Position, names: [Text], layers: Map<(Position, Text), Give
 
 pub fn Grid.node_positions(self) -> List<Position> {
   claim result.size == @xs.size * @ys.size
-  claim every x in @xs, y in @ys { result.has(Position { x, y }) }
+  claim @has_nodes_in(result)
 
   @xs.flat_map(x => @ys.map(y => Position { x, y }))
+}
+
+pub spec fn Grid.has_nodes_in(self, positions: [Position]) -> Bool {
+  every x in @xs, y in @ys { positions.has(Position { x, y }) }
+}
+
+// Whether, at this position, the top of `lower` is earlier than that of a layer above it.
+pub spec fn Grid.crosses_at(self, position: Position, upper: Int, lower: Int) -> Bool {
+  column = @column_at(position)
+  0 <= upper < lower < column.size and column[lower].top < column[upper].top
 }
 
 pub fn Grid.covers(self, position: Position) -> Bool {
@@ -149,6 +159,7 @@ fn spans(lines: [Coordinate], at: Coordinate) -> Bool {
 pub fn Grid.column_at(self, position: Position) -> Column {
   claim result.size == @names.size and has_grid_speeds(result)
   claim never panics
+  claim terminates
 
   // Each top and speed is within one unit of the exact blend, and at a node it's the node's own.
   spec cell = @cell_around(position)

@@ -117,9 +117,16 @@ fn refuse_to_overwrite(options: Options, out: cli.File) {
 fn run(options: Options) -> Int {
   claim never uses Stdout except [convert_traces, io.save_or_print]
 
+  // The warnings about the grid and the wells are all given before the first trace is converted.
+  claim before convert_traces(_, used, _, _) {
+    every warning in used.warnings {
+      any warn(told) returned _ { told == warning }
+    }
+  }
+
   axis = options.axis()
   model = read_survey(options)
-  for warning in model.warnings { report("warning: {warning}") }
+  for warning in model.warnings { warn(warning) }
 
   var about_traces = List<Text>()
   if options.boundaries is some(out) {
@@ -134,9 +141,11 @@ fn run(options: Options) -> Int {
     about_traces = convert_traces(options.traces, model, axis, (_, _) => {})
   }
 
-  for warning in about_traces { report("warning: {warning}") }
+  for warning in about_traces { warn(warning) }
   model.warnings.size + about_traces.size
 }
+
+fn warn(warning: Str) { report("warning: {warning}") }
 
 fn report(message: Str) { Log.line("time2depth: {system.unquoted_line(message)}") }
 

@@ -11,6 +11,7 @@ import ./wells { Well }
 pub type Survey { pub readonly grid: Grid, ties: Ties, pub readonly warnings: List<Text> }
   claim every tie in @ties.all { tie.layer_count() == @grid.names.size }
   claim ties.are_apart(@ties.all)
+  claim warnings.tells_of_every_crossing(@warnings, @grid)
 
 pub fn Survey.new(take layers: Grid, drilled: [Well], radius: Distance) -> Survey {
   proved require every well in drilled { well.tops.size == layers.names.size }
@@ -33,8 +34,9 @@ pub fn Survey.new(take layers: Grid, drilled: [Well], radius: Distance) -> Surve
   }
 
   var lines = warnings.about_grid(layers), tally = Tally.new("well", layers), all = List<Tie>()
+  spec about_nodes = lines
   for done, well in drilled {
-    invariant all.size == done
+    invariant all.size == done and about_nodes.is_prefix_of(lines)
     invariant every i in 0..done { is_tie_for(all[i], drilled[i], layers) }
     invariant every i in 0..done, layer in all[i].misfits {
       is_warned_of(lines, layers, drilled[i], layer)
@@ -44,6 +46,7 @@ pub fn Survey.new(take layers: Grid, drilled: [Well], radius: Distance) -> Surve
     stack = untied_stack(layers, well.position)
     tie = Tie.new(well, stack)
     for told, layer in tie.misfits {
+      invariant about_nodes.is_prefix_of(lines)
       invariant every i in 0..done, earlier in all[i].misfits {
         is_warned_of(lines, layers, drilled[i], earlier)
       }

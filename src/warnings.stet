@@ -157,9 +157,35 @@ spec fn tells_of_crossing(lines: [Text], upper: Str, lower: Str) -> Bool {
 
 fn Tally.counted(self, count: Int) -> Text { count.with_noun(@noun, "{@noun}s") }
 
+// Whether each pair of tops that cross anywhere, even between nodes, has a warning.
+pub spec fn tells_of_every_crossing(lines: [Text], layers: Grid) -> Bool {
+  every position: Position, upper: Int, lower: Int {
+    if 0 <= upper < lower < layers.names.size and layers.crosses_at(position, upper, lower) {
+      tells_of_crossing(lines, layers.names[upper], layers.names[lower])
+    }
+  }
+}
+
 // Tops can only cross between nodes if they cross at one, so this shows where to mend the grid.
 pub fn about_grid(layers: Grid) -> List<Text> {
+  claim tells_of_every_crossing(result, layers)
+
   var tally = Tally.new("grid node", layers)
-  for position in layers.node_positions() { tally.inspect(position, position.text()) }
+  nodes = layers.node_positions()
+  for done, node in nodes {
+    invariant identical(tally.grid, layers)
+    invariant every i in 0..done, lower in 0..layers.names.size, upper in 0..lower {
+      if layers.crosses_at(nodes[i], upper, lower) { tally.crossed.has((upper, lower)) }
+    }
+
+    tally.inspect(node, node.text())
+  }
+
+  prove every position: Position, upper: Int, lower: Int {
+    if layers.crosses_at(position, upper, lower) { tally.crossed.has((upper, lower)) }
+  } by {
+    grid.tops_only_cross_if_they_do_at_a_node(layers, nodes, upper, lower, position)
+  }
+
   tally.lines()
 }

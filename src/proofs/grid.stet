@@ -22,13 +22,7 @@ pub proof fn blending_keeps_order(upper: (Size, Size), lower: (Size, Size), shar
   claim blend(upper.0, upper.1, share) <= blend(lower.0, lower.1, share)
 }
 
-// Two tops can only cross between nodes if they cross at one.
-pub proof fn tops_only_cross_if_they_do_at_a_node(
-  layers: Grid,
-  upper: Size,
-  lower: Size,
-  position: Position,
-) {
+proof fn order_at_nodes_holds_between(layers: Grid, upper: Size, lower: Size, position: Position) {
   require upper < layers.names.size, lower < layers.names.size
   require every line in layers.nodes, node in line { node[upper].top <= node[lower].top }
   claim layers.column_at(position)[upper].top <= layers.column_at(position)[lower].top
@@ -42,4 +36,28 @@ pub proof fn tops_only_cross_if_they_do_at_a_node(
     (south[lower].top, north[lower].top),
     y,
   )
+}
+
+// Two tops can only cross between nodes if they cross at one.
+pub proof fn tops_only_cross_if_they_do_at_a_node(
+  layers: Grid,
+  nodes: [Position],
+  upper: Int,
+  lower: Int,
+  position: Position,
+) {
+  require layers.has_nodes_in(nodes), layers.crosses_at(position, upper, lower)
+  claim any node in nodes { layers.crosses_at(node, upper, lower) }
+
+  if every node in nodes { not layers.crosses_at(node, upper, lower) } {
+    prove every i in 0..layers.xs.size, j in 0..layers.ys.size {
+      layers.nodes[i][j][upper].top <= layers.nodes[i][j][lower].top
+    } by {
+      node = Position { x: layers.xs[i], y: layers.ys[j] }
+      prove not layers.crosses_at(node, upper, lower)
+      prove layers.column_at(node) == layers.nodes[i][j]
+    }
+
+    order_at_nodes_holds_between(layers, upper, lower, position)
+  }
 }

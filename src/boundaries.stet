@@ -10,6 +10,8 @@ pub const header = "trace,x,y,layer,top_ms,top_m,speed,recorded,crosses\n"
 
 // `stack` is the one that the trace was stretched through.
 pub fn rows(trace: Trace, layers: Grid, stack: Stack) -> Text {
+  proved require stack.layers.size == layers.names.size
+
   crossings = crossing.find(layers.column_at(trace.position))
   var writer = csv.Writer.for_programs(',', line_ending: :lf)
   for i, layer in stack.layers {

@@ -1,6 +1,4 @@
 // The supplied grid of layers, and the layers that it gives between its nodes.
-must only panic explicitly
-
 part proofs/grid
 
 import csv

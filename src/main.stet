@@ -1,4 +1,6 @@
 // The command: it reads the grid and the wells, and then converts the traces one line at a time.
+must only panic explicitly
+
 import cli
 import io
 import system
@@ -76,7 +78,7 @@ fn convert_traces(
   file: cli.FileOrDash?,
   model: Survey,
   axis: DepthAxis,
-  note: fn(Trace, Stack) fails io.Error,
+  note: fn(Trace, Grid, Stack) fails io.Error,
 ) -> List<Text> {
   // Each line that's printed is for the trace that was just read, through the layers under it.
   claim before Stdout.write(line) {
@@ -92,7 +94,7 @@ fn convert_traces(
     tally.inspect(trace.position, trace.id)
     stack = model.stack_at(trace.position)
     print(trace.in_depth(stack, axis))
-    note(trace, stack)
+    note(trace, model.grid, stack)
   }))
 
   tally.lines()
@@ -133,12 +135,12 @@ fn run(options: Options) -> Int {
     refuse_to_overwrite(options, out)
     io.save_or_print(out.path(), add => {
       add(boundaries.header)
-      about_traces = convert_traces(options.traces, model, axis, (trace, stack) => {
-        add(boundaries.rows(trace, model.grid, stack))
+      about_traces = convert_traces(options.traces, model, axis, (trace, layers, stack) => {
+        add(boundaries.rows(trace, layers, stack))
       })
     })
   } else {
-    about_traces = convert_traces(options.traces, model, axis, (_, _) => {})
+    about_traces = convert_traces(options.traces, model, axis, (_, _, _) => {})
   }
 
   for warning in about_traces { warn(warning) }

@@ -1,6 +1,4 @@
 // Stretches one recording from even times to even depths.
-must only panic explicitly
-
 import ./stack { Stack, depth_grows }
 import ./units { Depth, Time, max_time }
 

@@ -151,9 +151,11 @@ pub fn Tie.new(well: Well, stack: Stack) -> Tie {
   Tie { position: well.position, corrections, misfits }
 }
 
-fn is_within_factor_of_two(a: i128, b: i128) -> Bool { a <= 2 * b and b <= 2 * a }
+fn is_within_factor_of_two(a: Int, b: Int) -> Bool { a <= 2 * i128(b) and b <= 2 * i128(a) }
 
 fn thickness_of(stack: Stack, layer: Int) -> Depth {
+  proved require 0 <= layer < stack.layers.size - 1
+
   stack.top_depths[layer + 1] - stack.top_depths[layer]
 }
 

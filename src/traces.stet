@@ -1,6 +1,4 @@
 // The text of a trace, which is one line: id,x,y,start,step, and then its samples.
-must only panic explicitly
-
 import ./input { Mistake, mistake }
 import ./resample { DepthAxis, Recording, is_recorded }
 import ./stack { Stack }

@@ -84,7 +84,6 @@ pub fn Tie.new(well: Well, stack: Stack) -> Tie {
   var fitted = 0, fitted_depth = 0
   for layer, top in well.tops {
     invariant 0 <= fitted <= max(layer - 1, 0) and corrections.size == well.tops.size
-    invariant every i in fitted..corrections.size { corrections[i] is none }
     invariant every tied: Stack {
       if follows(tied, stack, corrections, fitted) {
         (tied.top_depths[fitted] - fitted_depth).abs() <= tied.layers[fitted].top
@@ -109,20 +108,7 @@ pub fn Tie.new(well: Well, stack: Stack) -> Tie {
       continue
     }
 
-    spec earlier = corrections
     for between in fitted..layer {
-      invariant corrections.size == earlier.size
-      invariant every i in 0..corrections.size {
-        if fitted <= i < between and thickness_of(stack, i) > 0 {
-          corrections[i] is some(made)
-            and made.drilled == drilled
-            and made.expected == expected
-            and made.thickness == thickness_of(stack, i)
-        } else {
-          corrections[i] == earlier[i]
-        }
-      }
-
       thickness = thickness_of(stack, between)
       if thickness > 0 {
         corrections[between] = Correction { drilled, expected, thickness }
@@ -135,7 +121,6 @@ pub fn Tie.new(well: Well, stack: Stack) -> Tie {
           and meets_tops(tied, well.tops, misfits, layer + 1)
       }
     } by {
-      prove follows(tied, stack, earlier, fitted)
       scaled_alike(tied, stack, fitted, layer, drilled, expected)
       cancel(
         tied.top_depths[layer] - tied.top_depths[fitted],
@@ -244,10 +229,6 @@ fn Ties.near(self, position: Position) -> List<Nearby> {
           @all[i].position == position and well.tie.corrections == @all[i].corrections
         }
       }
-    }
-
-    invariant if 0 < @radius and any i in 0..done { @all[i].position == position } {
-      any well in nearby { well.closeness == 0.0 }
     }
 
     (dx, dy) = ((tie.position.x - position.x).abs(), (tie.position.y - position.y).abs())

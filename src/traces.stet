@@ -114,15 +114,8 @@ fn depth_line(trace: Trace, axis: DepthAxis, samples: [F32?]) -> Text {
     invariant has_samples(line.parts(','), samples[..done]) and line.parts(',')[..5] == heading
     invariant line.count_of('\n') == trace.header.count_of('\n')
 
-    spec before = line
     line.push(',')
-    if sample is some(strength) {
-      cell = strength_text(strength)
-      line.add(cell)
-      proof parts_join(before, ',', cell)
-    } else {
-      proof parts_join(before, ',', "")
-    }
+    if sample is some(strength) { line.add(strength_text(strength)) }
   }
 
   line.push('\n')

@@ -53,7 +53,6 @@ pub fn Tally.inspect(edit self, position: Position, place: Str) {
 
   column = @grid.column_at(position)
   for lower, found in crossing.find(column) {
-    invariant every pair, _ in @crossed { 0 <= pair.0 < pair.1 < column.size }
     invariant every below in 0..column.size, above in 0..below {
       follows(
         @crossed.get((above, below)),

@@ -50,14 +50,6 @@ pub proof fn tops_only_cross_if_they_do_at_a_node(
   claim any node in nodes { layers.crosses_at(node, upper, lower) }
 
   if every node in nodes { not layers.crosses_at(node, upper, lower) } {
-    prove every i in 0..layers.xs.size, j in 0..layers.ys.size {
-      layers.nodes[i][j][upper].top <= layers.nodes[i][j][lower].top
-    } by {
-      node = Position { x: layers.xs[i], y: layers.ys[j] }
-      prove not layers.crosses_at(node, upper, lower)
-      prove layers.column_at(node) == layers.nodes[i][j]
-    }
-
     order_at_nodes_holds_between(layers, upper, lower, position)
   }
 }

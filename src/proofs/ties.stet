@@ -27,11 +27,7 @@ proof fn at_most_doubled(tied: Stack, stack: Stack, upper: Int, lower: Int) {
     <= tied.top_depths[lower] - tied.top_depths[upper]
     <= 2 * (stack.top_depths[lower] - stack.top_depths[upper])
 
-  if upper < lower {
-    at_most_doubled(tied, stack, upper, lower - 1)
-    time = stack.layers[lower].top - stack.layers[lower - 1].top
-    prove 0 <= time * tied.layers[lower - 1].speed <= 2 * (time * stack.layers[lower - 1].speed)
-  }
+  if upper < lower { at_most_doubled(tied, stack, upper, lower - 1) }
 }
 
 // Scaling the speeds between two tops scales the distance between them.
@@ -59,10 +55,7 @@ proof fn scaled_alike(
     time = stack.layers[lower].top - stack.layers[lower - 1].top
     error = tied.layers[lower - 1].speed * expected - stack.layers[lower - 1].speed * drilled
     prove tied.top_depths[lower] == tied.top_depths[lower - 1] + time * tied.layers[lower - 1].speed
-    prove stack.top_depths[lower]
-      == stack.top_depths[lower - 1] + time * stack.layers[lower - 1].speed
     prove time == 0 or (time > 0 and error.abs() <= expected)
-    prove -time * expected <= time * error <= time * expected
   }
 }
 

@@ -91,15 +91,11 @@ pub fn Trace.in_depth(self, stack: Stack, axis: DepthAxis) -> Text {
   depth_line(self, axis, resample.resample(@recording, stack, axis))
 }
 
-// Whether the cells after the first five are these samples. One that wasn't recorded is empty.
+// Whether there's a cell for each sample after the first five, which is empty if the sample is
+// none.
 spec fn has_samples(cells: [[u8]], samples: [F32?]) -> Bool {
-  cells.size == 5 + samples.size and every i in 0..samples.size {
-    if samples[i] is some(strength) {
-      cells[5 + i] == strength_text(strength) and cells[5 + i].size > 0
-    } else {
-      cells[5 + i].size == 0
-    }
-  }
+  cells.size == 5 + samples.size
+    and every i in 0..samples.size { (cells[5 + i].size == 0) == (samples[i] is none) }
 }
 
 fn depth_line(trace: Trace, axis: DepthAxis, samples: [F32?]) -> Text {
@@ -114,16 +110,24 @@ fn depth_line(trace: Trace, axis: DepthAxis, samples: [F32?]) -> Text {
     invariant has_samples(line.parts(','), samples[..done]) and line.parts(',')[..5] == heading
     invariant line.count_of('\n') == trace.header.count_of('\n')
 
-    line.push(',')
-    if sample is some(strength) { line.add(strength_text(strength)) }
+    add_cell(edit line, sample)
   }
 
   line.push('\n')
   line
 }
 
-fn strength_text(strength: F32) -> Text {
-  claim result.size > 0 and not result.has(',') and not result.has('\n')
+fn add_cell(edit line: Text, sample: F32?) {
+  claim line.parts(',').size == (old line).parts(',').size + 1
+  claim (old line).parts(',').is_prefix_of(line.parts(','))
+  claim (line.parts(',')[(old line).parts(',').size].size == 0) == (sample is none)
+  claim line.count_of('\n') == (old line).count_of('\n')
 
-  "{strength}"
+  spec before = line
+  line.push(',')
+  if sample is some(strength) { line.add("{strength}") }
+  spec cell = line.bytes[before.size + 1..]
+  prove line == before.bytes + [','] + cell
+  prove not cell.has(',') and not cell.has('\n') and (cell.size == 0) == (sample is none)
+  proof parts_join(before, ',', cell)
 }

@@ -22,31 +22,7 @@ pub type Tie {
 
 pub spec fn Tie.layer_count(self) -> Int { @corrections.size }
 
-// Whether each of the first `count` layers that has a correction is scaled by it. That's what
-// happens at the well, where no layer is thicker than at the well.
-spec fn follows(tied: Stack, stack: Stack, corrections: [Correction?], count: Int) -> Bool {
-  count <= corrections.size
-    and corrections.size == stack.layers.size
-    and is_half_to_twice(tied.layers, stack.layers)
-    and (every i in 0..stack.layers.size { tied.layers[i].top == stack.layers[i].top })
-    and every i in 0..count {
-      if corrections[i] is some(correction)
-          and correction.thickness == stack.top_depths[i + 1] - stack.top_depths[i] {
-        is_scaled(
-          tied.layers[i].speed,
-          stack.layers[i].speed,
-          correction.drilled,
-          correction.expected,
-        )
-      }
-    }
-}
-
-// To within 1 mm/s.
-spec fn is_scaled(tied: Int, untied: Int, drilled: Int, expected: Int) -> Bool {
-  (tied * expected - untied * drilled).abs() <= expected
-}
-
+// Whether `tied` is `stack` with this tie's corrections applied in full.
 pub spec fn Tie.is_followed_by(self, tied: Stack, stack: Stack) -> Bool {
   follows(tied, stack, @corrections, @corrections.size - 1)
 }
@@ -163,13 +139,6 @@ pub spec fn are_apart(all: [Tie]) -> Bool {
   every j in 0..all.size, i in 0..j { all[i].position != all[j].position }
 }
 
-// Whether the position is at this well, and at no other.
-spec fn is_at(nearby: [Nearby], tie: Tie) -> Bool {
-  (any well in nearby { well.closeness == 0.0 }) and every well in nearby {
-    if well.closeness == 0.0 { well.tie.corrections == tie.corrections }
-  }
-}
-
 pub fn Ties.adjust(self, stack: Stack, position: Position) -> Stack {
   proved require has_grid_speeds(stack.layers)
   proved require every tie in @all { tie.layer_count() == stack.layers.size }
@@ -246,25 +215,6 @@ fn closeness_of(dx: Distance, dy: Distance, radius: Distance) -> F64 {
 
   // Just inside a huge radius, rounding could take this past 1.
   min((F64(dx) * F64(dx) + F64(dy) * F64(dy)) / (F64(radius) * F64(radius)), 1.0)
-}
-
-spec fn can_blend(nearby: [Nearby], stack: Stack, layer: Int) -> Bool {
-  0 <= layer < stack.layers.size and every well in nearby {
-    well.tie.layer_count() == stack.layers.size
-      and (well.closeness == 0.0 or 1e-20 <= well.closeness <= 1.0)
-  }
-}
-
-// Whether the position is at a well that has this correction, and where the layer is as thick.
-spec fn is_in_full(nearby: [Nearby], stack: Stack, layer: Int, correction: Correction) -> Bool {
-  0 <= layer < stack.layers.size - 1
-    and correction.thickness == stack.top_depths[layer + 1] - stack.top_depths[layer]
-    and (any well in nearby { well.closeness == 0.0 })
-    and every well in nearby {
-      if well.closeness == 0.0 {
-        layer < well.tie.corrections.size and well.tie.corrections[layer] == correction
-      }
-    }
 }
 
 fn tied_speed(nearby: [Nearby], stack: Stack, layer: Int) -> Speed {

@@ -1,5 +1,56 @@
-// The lemmas about wells.
+// The terms and the lemmas that the proofs about wells use along the way.
 part of ties
+
+// Whether each of the first `count` layers that has a correction is scaled by it. That's what
+// happens at the well, where no layer is thicker than at the well.
+spec fn follows(tied: Stack, stack: Stack, corrections: [Correction?], count: Int) -> Bool {
+  count <= corrections.size
+    and corrections.size == stack.layers.size
+    and is_half_to_twice(tied.layers, stack.layers)
+    and has_same_tops(tied, stack)
+    and every i in 0..count {
+      if corrections[i] is some(correction)
+          and correction.thickness == stack.top_depths[i + 1] - stack.top_depths[i] {
+        is_scaled(
+          tied.layers[i].speed,
+          stack.layers[i].speed,
+          correction.drilled,
+          correction.expected,
+        )
+      }
+    }
+}
+
+// To within 1 mm/s.
+spec fn is_scaled(tied: Int, untied: Int, drilled: Int, expected: Int) -> Bool {
+  (tied * expected - untied * drilled).abs() <= expected
+}
+
+// Whether the position is at this well, and at no other.
+spec fn is_at(nearby: [Nearby], tie: Tie) -> Bool {
+  (any well in nearby { well.closeness == 0.0 }) and every well in nearby {
+    if well.closeness == 0.0 { well.tie.corrections == tie.corrections }
+  }
+}
+
+spec fn can_blend(nearby: [Nearby], stack: Stack, layer: Int) -> Bool {
+  0 <= layer < stack.layers.size and every well in nearby {
+    well.tie.layer_count() == stack.layers.size
+      and (well.closeness == 0.0 or 1e-20 <= well.closeness <= 1.0)
+  }
+}
+
+// Whether the position is at a well that has this correction, and where the layer is as thick.
+spec fn is_in_full(nearby: [Nearby], stack: Stack, layer: Int, correction: Correction) -> Bool {
+  0 <= layer < stack.layers.size - 1
+    and correction.thickness == stack.top_depths[layer + 1] - stack.top_depths[layer]
+    and (any well in nearby { well.closeness == 0.0 })
+    and every well in nearby {
+      if well.closeness == 0.0 {
+        layer < well.tie.corrections.size and well.tie.corrections[layer] == correction
+      }
+    }
+}
 
 // Whether `sum / weights` is from a half to two, but for the rounding in `count` steps.
 spec fn is_mean(sum: F64, weights: F64, count: Int) -> Bool {
@@ -59,6 +110,7 @@ proof fn scaled_alike(
   }
 }
 
+// Divides each side of scaled_alike's claim by `expected`.
 proof fn cancel(found: Int, drilled: Int, slack: Int, expected: Int) {
   require expected > 0, (found * expected - expected * drilled).abs() <= slack * expected
   claim (found - drilled).abs() <= slack

@@ -45,19 +45,48 @@ NOTES.md has the finer rules. One core converts about 17,000 traces of 1,000 sam
 Memory doesn't grow with the number of traces, and takes about 15 bytes for each sample of one.
 
 ## What's proved
-- A later echo always maps to a greater depth, in any stack of layers that the program can build.
-- An echo's depth is exactly the sum of its time in each layer times that layer's speed, halved,
+The proofs are about the numbers once they've been read. Reading them is only tested.
+
+- **A later echo always maps to a greater depth,** in any stack of layers that the program can
+  build.
+- **An echo's depth** is exactly the sum of its time in each layer times that layer's speed, halved,
   so a layer with no thickness adds nothing. Going from depth to time is right to the nanosecond.
-- Resampling gives every trace the number of samples that the depth range asks for, and a sample is
-  empty exactly when its depth is outside the recording. The samples' values are only tested.
-- Every top that crosses one above it is found, and no other. The warnings are only tested.
-- Wells change no top's echo time, and change nothing at a position that's outside all their radii.
+- **The printed line.** A run that finishes prints one line for each trace that it has read. That
+  line begins with the first three cells of the trace's own, unchanged, and has a cell for each
+  depth that was asked for. A cell is empty exactly when its depth is outside the recording, in the
+  layers under that trace. The numbers in the cells are only tested, and so is splitting the input
+  into lines.
+- **The grid.** Its lines rise, and each node has every layer. At a node, the grid gives that node's
+  layers. Elsewhere each top and speed is within 1 ns or 1 mm/s of the exact blend of the four nodes
+  around it, or of the nearest edge. A top is then only moved if one above it is later, and to that
+  time.
+- **Crossed tops.** If two tops cross anywhere, even between nodes, a warning that names both layers
+  is issued before the first trace is converted. Each place that's inspected adds one to the count
+  of just the pairs that cross there, and becomes a pair's worst place only if it's worse. That
+  every well and trace is inspected, and writing the warnings and their counts out, are only tested.
+- **Wells** change no top's echo time, and change nothing at a position that's outside all their
+  radii. With up to a million wells, two more things are proved:
+  - Every speed stays between half and twice the grid's, however the radii overlap.
+  - At a well, each top comes out at the well's depth, or else a warning names the top and the well.
+    It's met to within 2 mm, plus 0.5 mm for each second of its echo time. Leaving out every top
+    would satisfy this too, and which ones are left out is only tested.
+- **No crashes in the program's own code.** Every index, sum and conversion is in range, but for
+  counts that would take 2⁶³ steps to overflow. This leaves out the libraries and running out of
+  memory.
 
 ## What's only tested
-- Reading and writing the files, which includes keeping each header whole and writing one cell for
-  each sample.
-- The blend between grid nodes and the samples' values, against a slow model on generated surveys.
-- That each top in a well is met to within a few millimeters or else reported, and how that fades.
+Whole runs on generated grids, wells and traces are compared with the slow model in src/model.tests.
+Those grids have 4 layers and up to 16 nodes. The comparison covers:
+- The samples' values.
+- The speeds between wells, including where radii overlap or a layer is thicker than at the well.
+- Which of a well's tops are left out.
+- The text of each warning, and the exit code.
+- Each row of `--boundaries`.
+
+Examples and damaged input cover:
+- Reading the options and the files, and the messages for their mistakes.
 - That `--boundaries` is saved whole or not at all, and never over an input.
 
-The ranges of all numbers are checked as they're read.
+## What's checked as it runs
+The ranges of all numbers are checked as they're read. With more than a million wells, each adjusted
+speed is checked to be at most 40,000 m/s, and the program stops if it isn't.

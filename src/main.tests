@@ -196,6 +196,14 @@ test "bad options and files are refused" with scenarios {
   })
 }
 
+test "a wells file with no heading is refused" with scenarios {
+  with_tool(() => {
+    write_file("wells.csv", each("W,100,0,chalk,8\n", ""))
+    expect run_command("{convert} --wells wells.csv --radius 50", input: ramp("at,100,0"))
+      == refusal(`wells.csv: the first line must name the columns, and it has no "well"`)
+  })
+}
+
 test "a reader that goes away ends the tool with 141" with scenarios {
   with_tool(() => {
     write_file("in.csv", ramp("a,0,0"))

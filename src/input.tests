@@ -1,0 +1,21 @@
+data Pair { left: Text, right: Text }
+Pair is csv.Csv
+
+type Heading = left | right | other
+type RowCount = Int where 0 <= it <= 2
+
+test "a table gives all its rows if its first line names every column, and is refused if not" (
+  headings: Set<Heading>,
+  row_count: RowCount,
+) {
+  names = headings.map(heading => "{heading.name}")
+  var text = names.join(each(",", " ,\t")) + "\n", rows = List<Pair>()
+  for i in 0..row_count { text.add(names.map(name => "{name}{i}").join(",") + "\n") }
+
+  if headings.has(:left) and headings.has(:right) {
+    each_row<Pair>(text, row => rows.push(row))
+    expect rows == List.filled_by(row_count, i => Pair { left: "left{i}", right: "right{i}" })
+  } else {
+    expect each_row<Pair>(text, _ => {}) fails Mistake { .. }
+  }
+}

@@ -39,6 +39,8 @@
   only one of the grid and the well has.
 - Where a layer is thicker than at a well, the well changes it by the same meters and not the same
   share, so that a small error at a wedge's thin end stays small.
+- The grid and the wells file must begin with their headings, so an empty file is refused. A wells
+  file with only its heading means that there are no wells.
 - Wells are vertical, and two can't share a position. At a share s of its radius, a lone well has
   (1 - s²)² of its full effect. Where radii overlap, nearer wells count more.
 - A bad trace stops the run, and the traces before it stay printed. Blank lines are skipped. Input

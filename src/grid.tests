@@ -59,5 +59,5 @@ test "each mistake is named" {
 
 test "a missing column is named" {
   expect (read("x,y,layer,speed\n0,0,sea,1500").names[0] catch e { e.message })
-    == "top_ms: there's no column with this name, on line 2"
+    == `the first line must name the columns, and it has no "top_ms"`
 }

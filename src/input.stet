@@ -15,6 +15,14 @@ pub fn Mistake.on_line(self, line: Int) -> Mistake { mistake("line {line}: {@mes
 pub fn each_row<Row: csv.Csv + Owned>(text: Str, handle: fn(Row) fails Mistake) fails Mistake {
   {
     var reader = csv.named_reader(text, ',')
+
+    // Decoding only looks for the columns if there's a row, and a lone row passes for a heading.
+    for column in csv.column_names<Row>() {
+      if not reader.names.any(name => name.trim() == column) {
+        fail mistake("the first line must name the columns, and it has no \"{column}\"")
+      }
+    }
+
     while reader.next() {
       row = reader.decode<Row>(csv.RecordOptions { trim_cells: true })
       handle(row) catch e { fail e.on_line(reader.line) }

@@ -183,7 +183,7 @@ test "bad options and files are refused" with scenarios {
       ("{convert} --wells wedge.csv --radius 0", "--radius must be at least 0.001 m"),
       (
         "{convert} --wells wedge.csv --radius 9",
-        "wedge.csv: well: there's no column with this name (no field matches 'top_ms' or 'speed'), on line 2",
+        `wedge.csv: the first line must name the columns, and it has no "well"`,
       ),
       ("{convert} missing.csv", "missing.csv: no such file or folder"),
       ("--grid empty.csv --step 1 --to 5", "empty.csv: the grid has no layers"),

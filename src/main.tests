@@ -173,6 +173,20 @@ test "a bad trace stops the run, after the traces before it" with scenarios {
   })
 }
 
+test "a bad trace doesn't hide the warnings about the traces before it" with scenarios {
+  with_tool(() => {
+    expect run_command(convert, input: ramp("a,-900,0") + "b,0,0,0,4,?") == CommandResult {
+      exit_code: 2,
+      stdout: "a,-900,0,0,4,0,4,8,12,16,,\n",
+      stderr: """
+        time2depth: warning: the grid's nearest edge was used for 1 trace outside it, starting with a
+        time2depth: standard input: line 2: sample 1 must be a 32-bit float, not "?"
+
+        """,
+    }
+  })
+}
+
 test "bad options and files are refused" with scenarios {
   with_tool(() => {
     write_file("empty.csv", "x,y,layer,top_ms,speed")

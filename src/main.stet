@@ -89,6 +89,11 @@ fn convert_traces(
   // No trace is skipped, or printed twice.
   claim if succeeds { Stdout.write.calls.size == traces.read.calls.size } except [note]
 
+  // Even if the run fails, the tally's warnings are given after the last trace that was printed.
+  claim after Stdout.write(_) returned _ {
+    any Tally.lines(_) returned lines { are_given(lines) }
+  } except [note]
+
   var tally = Tally.new("trace", model.grid)
   io.with_stdout(print => each_trace(file, trace => {
     tally.inspect(trace.position, trace.id)
@@ -98,6 +103,12 @@ fn convert_traces(
   }))
 
   tally.lines()
+}
+
+spec fn are_given(lines: [Text]) -> Bool {
+  every warning in lines {
+    any warn(told) returned _ { told == warning }
+  }
 }
 
 fn refuse_to_overwrite(options: Options, out: cli.File) {
@@ -120,11 +131,7 @@ fn run(options: Options) -> Int {
   claim never uses Stdout except [convert_traces, io.save_or_print]
 
   // The warnings about the grid and the wells are all given before the first trace is converted.
-  claim before convert_traces(_, used, _, _) {
-    every warning in used.warnings {
-      any warn(told) returned _ { told == warning }
-    }
-  }
+  claim before convert_traces(_, used, _, _) { are_given(used.warnings) }
 
   axis = options.axis()
   model = read_survey(options)

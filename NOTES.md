@@ -43,8 +43,9 @@
   file with only its heading means that there are no wells.
 - Wells are vertical, and two can't share a position. At a share s of its radius, a lone well has
   (1 - s²)² of its full effect. Where radii overlap, nearer wells count more.
-- A bad trace stops the run, and the traces before it stay printed. Blank lines are skipped. Input
-  traces may differ in start, step and length, but can't have empty samples.
+- A bad trace stops the run. The traces before it stay printed, and their warnings come before the
+  error, as they do if a read or a write fails. Blank lines are skipped. Input traces may differ in
+  start, step and length, but can't have empty samples.
 - Samples are 32-bit floats. Other numbers are rounded to 1 mm, 1 mm/s or 1 ns. So that the
   arithmetic is exact in 64 bits, times are from 0 to 200 s, depths from 0 to 4,000 km, the grid's
   speeds from 10 to 20,000 m/s, and x and y within 1,000,000 km of 0.

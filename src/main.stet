@@ -73,13 +73,14 @@ fn each_trace(file: cli.FileOrDash?, handle: fn(Trace) fails io.Error) {
   }
 }
 
-// Prints each trace in depth, and passes it to `note` with its layers. Returns the warnings.
+// Prints each trace in depth, and passes it to `note` with its layers. Returns how many warnings
+// it gave.
 fn convert_traces(
   file: cli.FileOrDash?,
   model: Survey,
   axis: DepthAxis,
   note: fn(Trace, Grid, Stack) fails io.Error,
-) -> List<Text> {
+) -> Size {
   // Each line that's printed is for the trace that was just read, through the layers under it.
   claim before Stdout.write(line) {
     last traces.read(_) returned trace
@@ -100,9 +101,14 @@ fn convert_traces(
     stack = model.stack_at(trace.position)
     print(trace.in_depth(stack, axis))
     note(trace, model.grid, stack)
-  }))
+  })) catch e {
+    warn_of(tally.lines())
+    fail e
+  }
 
-  tally.lines()
+  lines = tally.lines()
+  warn_of(lines)
+  lines.size
 }
 
 spec fn are_given(lines: [Text]) -> Bool {
@@ -135,9 +141,9 @@ fn run(options: Options) -> Int {
 
   axis = options.axis()
   model = read_survey(options)
-  for warning in model.warnings { warn(warning) }
+  warn_of(model.warnings)
 
-  var about_traces = List<Text>()
+  var about_traces: Size = 0
   if options.boundaries is some(out) {
     refuse_to_overwrite(options, out)
     io.save_or_print(out.path(), add => {
@@ -150,8 +156,13 @@ fn run(options: Options) -> Int {
     about_traces = convert_traces(options.traces, model, axis, (_, _, _) => {})
   }
 
-  for warning in about_traces { warn(warning) }
-  model.warnings.size + about_traces.size
+  model.warnings.size + about_traces
+}
+
+fn warn_of(lines: [Text]) {
+  claim are_given(lines)
+
+  for warning in lines { warn(warning) }
 }
 
 fn warn(warning: Str) { report("warning: {warning}") }

@@ -36,4 +36,5 @@ cp traces.csv in.csv
 refused 'would overwrite' --boundaries in.csv < in.csv
 cmp traces.csv in.csv
 refused 'would overwrite' --boundaries out traces.csv > out
+refused 'would overwrite' --boundaries err traces.csv > out
 refused 'the disk is full' traces.csv > /dev/full

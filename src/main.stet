@@ -124,11 +124,13 @@ fn refuse_to_overwrite(options: Options, out: cli.File) {
     }
   }
 
-  // A terminal or a pipe can be shared, but saving over a redirected file would lose traces.
+  // A terminal or a pipe can be shared, but saving over a redirected file would lose traces or
+  // warnings.
   if io.stat(out.path())?.kind == :file
       and (io.is_same_file("/dev/stdin", out.path())
-        or io.is_same_file("/dev/stdout", out.path())) {
-    fail mistake("--boundaries would overwrite standard input or output")
+        or io.is_same_file("/dev/stdout", out.path())
+        or io.is_same_file("/dev/stderr", out.path())) {
+    fail mistake("--boundaries would overwrite standard input, output or error")
   }
 }
 

@@ -88,6 +88,7 @@ fn convert_traces(
   } except [note]
 
   // No trace is skipped, or printed twice.
+  claim before traces.read(_) { Stdout.write.calls.size == traces.read.calls.size } except [note]
   claim if succeeds { Stdout.write.calls.size == traces.read.calls.size } except [note]
 
   // Even if the run fails, the tally's warnings are given after the last trace that was printed.

@@ -8,6 +8,16 @@
 - **What are "crossed layer boundaries"?** They may be tops that cross each other, which is a
   mistake in the grid, or the tops that a trace passes through. The program reports both: the first
   on standard error, and the second in the file that `--boundaries` names.
+- **Should the last trace have to end with a line break?** It needn't, as some editors leave it
+  out. So input that was cut off among a trace's samples passes for a shorter trace, whose last
+  number may have lost digits, and the exit code is 0. Requiring the line break would catch that.
+- **Should a coarse `--step` be filtered, or warned of?** It's neither. An echo that falls between
+  two output depths is lost, and README.md says how to choose the step.
+- **How should a well fade, and what if it lacks a layer that the grid has?** The spec only says
+  that wells adjust the result, so the rules below are a choice. Such a layer keeps its thickness,
+  and the top under it is left out with a warning. The alternative is to let wells move the tops.
+- **Should there be a limit on the number of depths?** There's none, and one output trace is held in
+  memory. `--step 0.001 --to 400000` takes over 2 GB, and the largest request ten times that.
 
 ## Rules that must always hold
 1. A later echo always maps to a greater depth, whatever the grid and the wells say.
@@ -46,6 +56,9 @@
 - A bad trace stops the run. The traces before it stay printed, and their warnings come before the
   error, as they do if a read or a write fails. Blank lines are skipped. Input traces may differ in
   start, step and length, but can't have empty samples.
+- A signal, or a reader that goes away as `| head` does, ends the run at once, with no warnings
+  about its traces. A partial `--boundaries` table then stays in a hidden file that ends with
+  `.saving~`, until the next run saves that table.
 - Samples are 32-bit floats. Other numbers are rounded to 1 mm, 1 mm/s or 1 ns. So that the
   arithmetic is exact in 64 bits, times are from 0 to 200 s, depths from 0 to 4,000 km, the grid's
   speeds from 10 to 20,000 m/s, and x and y within 1,000,000 km of 0.

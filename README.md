@@ -16,7 +16,8 @@ which prints
 
 With no file, it reads traces from standard input. The output's depths go from `--from`, or 0, to
 `--to`, every `--step` meters. The exit code is 0 if all went well, 1 if the output is complete but
-there are warnings on standard error, and 2 if the output is missing or incomplete.
+there are warnings on standard error, and 2 if the output is missing or incomplete. Any higher code
+also means that it's incomplete, such as 141 if its reader went away, or 102 if memory ran out.
 
 ## The files
 Positions and depths are in meters, speeds in m/s, and times are round trips in ms. Depth 0 is the
@@ -48,7 +49,7 @@ Memory doesn't grow with the number of traces, and takes about 15 bytes for each
 The proofs are about the numbers once they've been read. Reading them is only tested.
 
 - **A later echo always maps to a greater depth,** in any stack of layers that the program can
-  build.
+  build. That each printed sample is taken from the echo at its depth is only tested.
 - **An echo's depth** is exactly the sum of its time in each layer times that layer's speed, halved,
   so a layer with no thickness adds nothing. Going from depth to time is right to the nanosecond.
 - **The printed line.** A run that finishes prints one line for each trace that it has read. That
@@ -62,8 +63,9 @@ The proofs are about the numbers once they've been read. Reading them is only te
   time.
 - **Crossed tops.** If two tops cross anywhere, even between nodes, a warning that names both layers
   is issued before the first trace is converted. Each place that's inspected adds one to the count
-  of just the pairs that cross there, and becomes a pair's worst place only if it's worse. That
-  every well and trace is inspected, and writing the warnings and their counts out, are only tested.
+  of just the pairs that cross there, and becomes a pair's worst place only if it's worse. A
+  tally's warnings are issued after the last printed trace, even if the run then fails. That every
+  well and trace is counted in it, and writing the warnings and their counts out, are only tested.
 - **Wells** change no top's echo time, and change nothing at a position that's outside all their
   radii. With up to a million wells, two more things are proved:
   - Every speed stays between half and twice the grid's, however the radii overlap.
@@ -85,7 +87,7 @@ Those grids have 4 layers and up to 16 nodes. The comparison covers:
 
 Examples and damaged input cover:
 - Reading the options and the files, and the messages for their mistakes.
-- That `--boundaries` is saved whole or not at all, and never over an input.
+- That `--boundaries` is saved whole or not at all, and never over an input or a redirected stream.
 
 ## What's checked as it runs
 The ranges of all numbers are checked as they're read. With more than a million wells, each adjusted

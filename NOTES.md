@@ -1,21 +1,11 @@
 # Notes
 
 ## Open questions
-- **Which file formats?** The spec names none. Everything is comma-separated text, so SEG-Y has to
-  be exported first.
-- **Are the grid's layers given in time or in depth?** In echo time, since that's how interpreters
-  see them. A layer reaches from its own top to the next layer's top.
-- **What are "crossed layer boundaries"?** They may be tops that cross each other, which is a
-  mistake in the grid, or the tops that a trace passes through. The program reports both: the first
-  on standard error, and the second in the file that `--boundaries` names.
 - **Should the last trace have to end with a line break?** It needn't, as some editors leave it
   out. So input that was cut off among a trace's samples passes for a shorter trace, whose last
   number may have lost digits, and the exit code is 0. Requiring the line break would catch that.
 - **Should a coarse `--step` be filtered, or warned of?** It's neither. An echo that falls between
   two output depths is lost, and README.md says how to choose the step.
-- **How should a well fade, and what if it lacks a layer that the grid has?** The spec only says
-  that wells adjust the result, so the rules below are a choice. Such a layer keeps its thickness,
-  and the top under it is left out with a warning. The alternative is to let wells move the tops.
 - **Should there be a limit on the number of depths?** There's none, and one output trace is held in
   memory. `--step 0.001 --to 400000` takes over 2 GB, and the largest request ten times that.
 
@@ -30,6 +20,10 @@
    changes nothing outside its radius.
 
 ## Other rules
+- Traces are comma-separated text, so SEG-Y has to be exported first.
+- The grid's tops are in echo time, and a layer reaches from its own top to the next layer's.
+- "Crossed layer boundaries" are reported in both senses: tops that cross each other on standard
+  error, and the tops that a trace passes through in the file that `--boundaries` names.
 - Tops and speeds are blended linearly in x and y between the four nodes around a trace. So a
   layer needs a likely speed even at a node where it's absent.
 - A trace or a well outside the grid gets the nearest edge, with a warning. A grid with only one x,
@@ -47,6 +41,8 @@
 - A well's top that needs less than half or more than twice the grid's speeds, from the last top
   that fitted, is left out with a warning. That covers tops that are out of order, and a layer that
   only one of the grid and the well has.
+- Wells never move a top in time. So a layer that a well lacks keeps its thickness, and the top under
+  it is left out with that warning.
 - Where a layer is thicker than at a well, the well changes it by the same meters and not the same
   share, so that a small error at a wedge's thin end stays small.
 - The grid and the wells file must begin with their headings, so an empty file is refused. A wells

@@ -20,8 +20,11 @@ const convert = "--grid wedge.csv --step 4 --to 24"
 // Each sample is its own time, so the output shows the time that each depth came from.
 fn ramp(header: Str) -> Text { "{header},0,4,0,4,8,12,16\n" }
 
+// An echo goes 1 m deeper each ms.
+const flat = "x,y,layer,top_ms,speed\n0,0,rock,0,2000\n"
+
 fn with_tool(scene: fn()) {
-  scenarios.run(main, autostart: false, files: [("wedge.csv", wedge)], scene)
+  scenarios.run(main, autostart: false, files: [("wedge.csv", wedge), ("flat.csv", flat)], scene)
 }
 
 fn refusal(message: Str) -> CommandResult {
@@ -184,6 +187,37 @@ test "a bad trace doesn't hide the warnings about the traces before it" with sce
 
         """,
     }
+  })
+}
+
+fn cut_off_warning(id: Str) -> Text {
+  "time2depth: warning: the input may have been cut off, since its last trace, {id}, doesn't end "
+    + "with a line break\n"
+}
+
+test "a last trace with no line feed is converted, with a warning" with scenarios {
+  with_tool(() => {
+    input = "a,0,0,0,4,0.25,0.5,0.125,0.25\nb,0,0,0,4,0.25,0.5,1.5"
+    expect run_command("--grid flat.csv --step 4 --to 12", input: input) == CommandResult {
+      exit_code: 1,
+      stdout: "a,0,0,0,4,0.25,0.5,0.125,0.25\nb,0,0,0,4,0.25,0.5,1.5,\n",
+      stderr: cut_off_warning("b"),
+    }
+
+    write_file("in.csv", "first,0,0,0,4,1,2,3\r\nlast7,0,0,0,4,4,5\r")
+    expect run_command("--grid flat.csv --step 4 --to 8 in.csv") == CommandResult {
+      exit_code: 1,
+      stdout: "first,0,0,0,4,1,2,3\nlast7,0,0,0,4,4,5,\n",
+      stderr: cut_off_warning("last7"),
+    }
+  })
+}
+
+test "blanks after the last line feed, and a grid without one, get no warning" with scenarios {
+  with_tool(() => {
+    write_file("flat.csv", flat.trim_end())
+    expect run_command("--grid flat.csv --step 4 --to 8", input: "a,0,0,0,4,1,2,3\r\n  ")
+      == CommandResult { stdout: "a,0,0,0,4,1,2,3\n" }
   })
 }
 

@@ -213,6 +213,32 @@ test "a last trace with no line feed is converted, with a warning" with scenario
   })
 }
 
+const byte_order_mark = "\u{feff}"
+
+test "wherever the input stops, it's only taken as whole between traces" with scenarios {
+  lines = ["{byte_order_mark}a,0,0,0,4,1,-2.5e-03 ", "", "é,0,0,0,4,30,4", " \t", "c,0,0,0,4,5", ""]
+  whole = lines.join(each("\n", "\r\n"))
+  input = whole.bytes[..each(0..=whole.size)]
+  last_line = input.split('\n').last()?.utf8_lossy() else never
+  command = "--grid flat.csv --step 4 --to 8 --boundaries tops.csv {each("-", "in.csv")}"
+  with_tool(() => {
+    write_file("in.csv", concat([input, "\n"]))
+    ended = run_command(command, input: concat([input, "\n"]))
+    table = read_file("tops.csv")
+    expect ended.exit_code == 2 or ended == CommandResult { stdout: ended.stdout }
+
+    write_file("in.csv", input)
+    outcome = run_command(command, input: input)
+    expect read_file("tops.csv") == table
+    if last_line.is_blank() or ended.exit_code == 2 {
+      expect outcome == ended
+    } else {
+      id = last_line.trim_prefix(byte_order_mark).cut(',').0
+      expect outcome == CommandResult { ..ended, exit_code: 1, stderr: cut_off_warning(id) }
+    }
+  })
+}
+
 test "blanks after the last line feed, and a grid without one, get no warning" with scenarios {
   with_tool(() => {
     write_file("flat.csv", flat.trim_end())

@@ -1,9 +1,6 @@
 # Notes
 
 ## Open questions
-- **Should the last trace have to end with a line break?** It needn't, as some editors leave it
-  out. So input that was cut off among a trace's samples passes for a shorter trace, whose last
-  number may have lost digits, and the exit code is 0. Requiring the line break would catch that.
 - **Should a coarse `--step` be filtered, or warned of?** It's neither. An echo that falls between
   two output depths is lost, and README.md says how to choose the step.
 - **Should there be a limit on the number of depths?** There's none, and one output trace is held in
@@ -18,6 +15,7 @@
 5. Layer tops that cross each other are never passed over in silence.
 6. At a well, each top comes out at the well's depth, or else I'm told that it couldn't. A well
    changes nothing outside its radius.
+7. A run whose last trace has no line break never exits with 0.
 
 ## Other rules
 - Traces are comma-separated text, so SEG-Y has to be exported first.
@@ -52,6 +50,9 @@
 - A bad trace stops the run. The traces before it stay printed, and their warnings come before the
   error, as they do if a read or a write fails. Blank lines are skipped. Input traces may differ in
   start, step and length, but can't have empty samples.
+- A carriage return alone doesn't end the last trace's line. Blanks after the last line feed get no
+  warning, and a last line that's a bad trace gets only its error. The grid and the wells file need
+  no final line break.
 - A signal, or a reader that goes away as `| head` does, ends the run at once, with no warnings
   about its traces. A partial `--boundaries` table then stays in a hidden file that ends with
   `.saving~`, until the next run saves that table.

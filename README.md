@@ -29,6 +29,9 @@ depth that the recording doesn't cover is an empty cell. Samples are read off th
 between their neighbors, with no filtering, so choose a `--step` no larger than the slowest layer's
 speed times half the time step: 3 m for 1,500 m/s and 4 ms.
 
+If the last trace's line doesn't end with a line feed, it's converted with a warning that the input
+may have been cut off. A cut that falls just after a line feed can't be seen.
+
 **`--grid`** is CSV with the columns `x,y,layer,top_ms,speed`. Every x that appears must be paired
 with every y, and each such node has a row for every layer. Layers go downward in the order that
 they first appear. The first has its top at 0, and the last has no bottom. Where a layer thins to

@@ -61,16 +61,29 @@ fn read_grid(file: cli.File) -> Grid {
   grid.read(text) catch e { fail e.in_file(file.text()) }
 }
 
-// Holds only one trace at a time, so a survey can be larger than memory.
-fn each_trace(file: cli.FileOrDash?, handle: fn(Trace) fails io.Error) {
-  var line_number = 0
-  io.reader_or_stdin(file?.path()).each_line(bytes => {
-    line_number += 1
-    line = bytes.utf8() else fail mistake("the line isn't UTF-8")
-    if not line.is_blank() { handle(traces.read(line)) }
-  }) catch Mistake(e) {
+// Holds only one trace at a time, so a survey can be larger than memory. `handle` is also told
+// whether the trace's line ended with a line feed.
+fn each_trace(file: cli.FileOrDash?, handle: fn(Trace, Bool) fails io.Error) {
+  var reader = io.reader_or_stdin(file?.path()), line_number = 0
+  {
+    while read_line(edit reader) is some((bytes, has_line_feed)) {
+      line_number += 1
+      line = bytes.utf8() else fail mistake("the line isn't UTF-8")
+      if not line.is_blank() { handle(traces.read(line), has_line_feed) }
+    }
+  } catch Mistake(e) {
     fail e.on_line(line_number).in_file(file?.file()?.text() else "standard input")
   }
+}
+
+// Returns the next line, and whether it ended with a line feed, which the library doesn't say.
+fn read_line(edit reader: io.Reader) -> (List<u8>, Bool)? {
+  start = reader.position()
+  bytes = try reader.read_line()
+
+  // The reader drops a byte-order mark, which has three bytes, and an LF or a CR LF.
+  dropped = reader.position() - start - bytes.size
+  (bytes, dropped != 0 and dropped != 3)
 }
 
 // Prints each trace in depth, and passes it to `note` with its layers. Returns how many warnings
@@ -97,8 +110,9 @@ fn convert_traces(
   } except [note]
 
   var tally = Tally.new("trace", model.grid)
-  io.with_stdout(print => each_trace(file, trace => {
+  io.with_stdout(print => each_trace(file, (trace, has_line_feed) => {
     tally.inspect(trace.position, trace.id)
+    if not has_line_feed { tally.note_cut_off(trace.id) }
     stack = model.stack_at(trace.position)
     print(trace.in_depth(stack, axis))
     note(trace, model.grid, stack)

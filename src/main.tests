@@ -32,7 +32,7 @@ fn refusal(message: Str) -> CommandResult {
 }
 
 test "each trace is stretched through the layers at its own position" with scenarios {
-  input = ramp("a,0,0") + "\n" + ramp("b,50.0,0") + ramp("c,1e2,0") + "short,0,0,4,4,7,9"
+  input = ramp("a,0,0") + "\n" + ramp("b,50.0,0") + ramp("c,1e2,0") + "short,0,0,4,4,7,9\n"
   expected = """
     a,0,0,0,4,0,4,8,12,16,,
     b,50.0,0,0,4,0,4,7,9,12,16,
@@ -120,7 +120,7 @@ test "a well moves the traces near it, and a top that it can't fit is reported" 
 test "--boundaries lists the tops under each trace" with scenarios {
   with_tool(() => {
     write_file("wedge.csv", wedge.replace("0,0,shale,8,", "0,0,shale,0,"))
-    input = ramp("a,25,0") + "b,1e2,0.5,2,4,1,1,1"
+    input = ramp("a,25,0") + "b,1e2,0.5,2,4,1,1,1\n"
     expect run_command("{convert} --boundaries tops.csv", input: input)
       == run_command(convert, input: input)
     expect read_file("tops.csv") == """
@@ -304,7 +304,11 @@ fn sorted_warnings(warnings: [Text]) -> List<Text> {
   warnings.map(warning => "time2depth: warning: {warning}").sorted()
 }
 
-test "a whole run agrees with the slow model" (field: Field, shots: List<Shot>) with scenarios {
+test "a whole run agrees with the slow model" (
+  field: Field,
+  shots: List<Shot>,
+  has_last_line_feed: Bool,
+) with scenarios {
   with_tool(() => {
     write_file("grid.csv", field.ground.text())
     write_file("wells.csv", field.wells_text())
@@ -312,10 +316,13 @@ test "a whole run agrees with the slow model" (field: Field, shots: List<Shot>) 
     outcome = run_command(
       "--grid grid.csv --wells wells.csv --radius {field.radius} --boundaries tops.csv "
         + "--from 0.5 --step 1.25 --to 60",
-      input: List.filled_by(shots.size, i => shots[i].line("t{i}")).join("\n"),
+      input: List.filled_by(shots.size, i => shots[i].line("t{i}")).join("\n")
+        + if has_last_line_feed { "\n" } else { "" },
     )
 
-    (early, late) = (field.warnings(), field.ground.warnings(places, "trace"))
+    early = field.warnings()
+    late =
+      field.ground.warnings(places, "trace") + model.cut_off_warnings(places, has_last_line_feed)
     warnings = outcome.stderr.lines().map(line => "{line}")
     expect warnings.size == early.size + late.size
     expect warnings[..early.size].sorted() == sorted_warnings(early)

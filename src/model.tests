@@ -284,6 +284,14 @@ pub fn Ground.warnings(self, places: [Place], noun: Str) -> List<Text> {
   lines
 }
 
+pub fn cut_off_warnings(traces: [Place], has_last_line_feed: Bool) -> List<Text> {
+  if has_last_line_feed { return [] }
+  traces.last_items(1).map(last => {
+    "the input may have been cut off, since its last trace, {last.name}, doesn't end with a "
+      + "line break"
+  })
+}
+
 // The warnings that don't depend on the traces, in no special order.
 pub fn Field.warnings(self) -> List<Text> {
   nodes = @ground.nodes().map(spot => Place { name: "({spot.x}, {spot.y})", spot })

@@ -15,6 +15,7 @@ pub type Tally {
   grid: read Grid,
   crossed: Map<(Int, Int), Crossed> = Map(),
   outside: Outside? = none,
+  cut_off: Text? = none,  // the trace whose line had no line feed
 }
   claim every pair, _ in @crossed { 0 <= pair.0 < pair.1 < @grid.names.size }
 
@@ -124,8 +125,10 @@ spec fn overlap_of(pair: (Int, Int), column: [Layer], lower: Int, count: Int) ->
   }
 }
 
+pub fn Tally.note_cut_off(edit self, trace: Str) { @cut_off = trace }
+
 pub fn Tally.lines(self) -> List<Text> {
-  claim result.size == @crossed.size + if @outside is none { 0 } else { 1 }
+  claim result.size == @crossed.size + one_if(@outside is not none) + one_if(@cut_off is not none)
   claim every pair, _ in @crossed {
     tells_of_crossing(result, @grid.names[pair.0], @grid.names[pair.1])
   }
@@ -145,7 +148,17 @@ pub fn Tally.lines(self) -> List<Text> {
     )
   }
 
+  if @cut_off is some(trace) {
+    lines.push(
+      "the input may have been cut off, since its last trace, {trace}, doesn't end with a line break"
+    )
+  }
+
   lines
+}
+
+spec fn one_if(condition: Bool) -> Int {
+  if condition { 1 } else { 0 }
 }
 
 spec fn tells_of_crossing(lines: [Text], upper: Str, lower: Str) -> Bool {

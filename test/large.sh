@@ -27,6 +27,7 @@ awk -F, 'NF != 5 + 1001 || $1 != "T" (NR - 1) || $6 == "" || $NF != "" { exit 1 
 printf 'x,y,layer,top_ms,speed\n0,0,rock,0,20000\n0,0,end,200000,20000\n' > grid.csv
 printf 'well,x,y,layer,top_m\nW,1e9,-1e9,end,4000000\n' > wells.csv
 awk 'BEGIN { printf "long,1e9,-1e9,0,0.1"; for (k = 0; k <= 2000000; k++) printf ",%d", k }' > in.csv
+echo >> in.csv
 "$PROGRAM" --grid grid.csv --wells wells.csv --radius 4e6 --step 1 --to 4e6 in.csv > out.csv
 [ "$(tr -cd , < out.csv | wc -c)" -eq 4000005 ]
 [ "$(tail -c 18 out.csv)" = "1999999.5,2000000" ]

@@ -32,6 +32,12 @@ head -n 1 traces.csv >&3
 exec 3>&-
 wait $!
 
+# A pipe whose writer stops inside a trace.
+code=0
+head -c 45 traces.csv | convert > out 2> err || code=$?
+[ "$code" = 1 ]
+grep -q 'cut off, since its last trace, middle,' err
+
 cp traces.csv in.csv
 refused 'would overwrite' --boundaries in.csv < in.csv
 cmp traces.csv in.csv

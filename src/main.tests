@@ -247,6 +247,37 @@ test "blanks after the last line feed, and a grid without one, get no warning" w
   })
 }
 
+fn coarse_warning(traces: Str, first: Str) -> Text {
+  "time2depth: warning: echoes may have been lost between the output's depths in {traces}, "
+    + "starting with {first}, so use a smaller --step\n"
+}
+
+test "a step that can pass over an echo gets a warning" with scenarios {
+  with_tool(() => {
+    input = "a,0,0,0,4,0,0,0,0,0,0,0,9,0,0,0\n"
+    expect run_command("--grid flat.csv --step 20 --to 40", input: input) == CommandResult {
+      exit_code: 1,
+      stdout: "a,0,0,0,20,0,0,0\n",
+      stderr: coarse_warning("1 trace", "a"),
+    }
+
+    mixed = "fine,0,0,0,8,1,2,3\ndense2,0,0,0,4,0,9,0,9,0\n"
+    expect run_command("--grid flat.csv --step 8 --to 16", input: mixed) == CommandResult {
+      exit_code: 1,
+      stdout: "fine,0,0,0,8,1,2,3\ndense2,0,0,0,8,0,0,0\n",
+      stderr: coarse_warning("1 trace", "dense2"),
+    }
+  })
+}
+
+test "a slow layer that the recording doesn't cover can't make a step too coarse" with scenarios {
+  with_tool(() => {
+    write_file("soil.csv", "x,y,layer,top_ms,speed\n0,0,soil,0,500\n0,0,rock,40,4000\n")
+    expect run_command("--grid soil.csv --step 10 --to 40", input: "a,0,0,40,4,0,4,8,12\n")
+      == CommandResult { stdout: "a,0,0,0,10,,0,5,10,\n" }
+  })
+}
+
 test "bad options and files are refused" with scenarios {
   with_tool(() => {
     write_file("empty.csv", "x,y,layer,top_ms,speed")

@@ -377,3 +377,45 @@ test "a whole run agrees with the slow model" (
     }
   })
 }
+
+type SampleCount = Int where 3 <= it <= 12
+type QuarterMeters = Int where 1 <= it <= 200
+
+fn filled_cells(line: Str) -> List<F64> {
+  line.split(',').list()[5..].filter_map(cell => cell.to_float())
+}
+
+// This only looks at what comes out, so it can't share a mistake with the rule for the warning.
+test "each sample between two filled depths counts toward one, or else there's a warning" (
+  field: Field,
+  shot: Shot,
+  count: SampleCount,
+  step: QuarterMeters,
+) with scenarios {
+  // The first trace numbers its samples. Each of the others has a single echo.
+  var input = Shot { ..shot, strengths: List.filled_by(count, i => i8(i)) }.line("numbered") + "\n"
+  for echo in 0..count {
+    strengths = List.filled_by(count, i => i8(if i == echo { 1 } else { 0 }))
+    input.add(Shot { ..shot, strengths }.line("echo{echo}") + "\n")
+  }
+
+  with_tool(() => {
+    write_file("grid.csv", field.ground.text())
+    write_file("wells.csv", field.wells_text())
+    outcome = run_command(
+      "--grid grid.csv --wells wells.csv --radius {field.radius} "
+        + "--step {F64(step) / 4.0} --to {step * 10}",
+      input: input,
+    )
+
+    lines = outcome.stdout.lines()
+    expect lines.size == 1 + count
+    is_warned = outcome.exit_code == 1 and outcome.stderr.contains("smaller --step")
+    numbers = filled_cells(lines[0])
+    for echo in 0..count {
+      if numbers.any(number => number <= F64(echo)) and numbers.any(number => number >= F64(echo)) {
+        expect is_warned or filled_cells(lines[1 + echo]).any(strength => strength > 0.0)
+      }
+    }
+  })
+}

@@ -1,8 +1,6 @@
 # Notes
 
 ## Open questions
-- **Should a coarse `--step` be filtered, or warned of?** It's neither. An echo that falls between
-  two output depths is lost, and README.md says how to choose the step.
 - **Should there be a limit on the number of depths?** There's none, and one output trace is held in
   memory. `--step 0.001 --to 400000` takes over 2 GB, and the largest request ten times that.
 
@@ -16,6 +14,8 @@
 6. At a well, each top comes out at the well's depth, or else I'm told that it couldn't. A well
    changes nothing outside its radius.
 7. A run whose last trace has no line break never exits with 0.
+8. An input sample that lies between two filled depths counts toward at least one of them, or else
+   I'm warned.
 
 ## Other rules
 - Traces are comma-separated text, so SEG-Y has to be exported first.
@@ -50,6 +50,9 @@
 - A bad trace stops the run. The traces before it stay printed, and their warnings come before the
   error, as they do if a read or a write fails. Blank lines are skipped. Input traces may differ in
   start, step and length, but can't have empty samples.
+- Whether a `--step` is too coarse is judged by the echo times that the samples are read at, which
+  are rounded down to 1 ns. The samples' values play no part, and nor do depths that are empty or
+  weren't asked for.
 - A carriage return alone doesn't end the last trace's line. Blanks after the last line feed get no
   warning, and a last line that's a bad trace gets only its error. The grid and the wells file need
   no final line break.

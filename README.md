@@ -27,7 +27,9 @@ level of time 0, so measure the wells' depths straight down from there.
 samples. The output has the same form, with `id,x,y` untouched, and `start` and `step` in meters. A
 depth that the recording doesn't cover is an empty cell. Samples are read off the straight line
 between their neighbors, with no filtering, so choose a `--step` no larger than the slowest layer's
-speed times half the time step: 3 m for 1,500 m/s and 4 ms.
+speed times half the time step: 3 m for 1,500 m/s and 4 ms. If two neighboring depths that both get
+a value are at least two of the trace's time steps apart, an echo can be lost between them. One
+warning then gives the number of such traces, and names the first.
 
 If the last trace's line doesn't end with a line feed, it's converted with a warning that the input
 may have been cut off. A cut that falls just after a line feed can't be seen.

@@ -114,7 +114,9 @@ fn convert_traces(
     tally.inspect(trace.position, trace.id)
     if not has_line_feed { tally.note_cut_off(trace.id) }
     stack = model.stack_at(trace.position)
-    print(trace.in_depth(stack, axis))
+    (line, is_coarse) = trace.in_depth(stack, axis)
+    if is_coarse { tally.note_coarse(trace.id) }
+    print(line)
     note(trace, model.grid, stack)
   })) catch e {
     warn_of(tally.lines())

@@ -270,6 +270,30 @@ test "a step that can pass over an echo gets a warning" with scenarios {
   })
 }
 
+test "coarse traces get one warning, even if the run then fails" with scenarios {
+  with_tool(() => {
+    input = "fine,0,0,0,8,1,2\n" + ramp("b,0,0") + ramp("c,0,0") + "d,0,0,0,4,?"
+    expect run_command("--grid flat.csv --step 8 --to 8", input: input) == CommandResult {
+      exit_code: 2,
+      stdout: "fine,0,0,0,8,1,2\nb,0,0,0,8,0,8\nc,0,0,0,8,0,8\n",
+      stderr: coarse_warning("2 traces", "b")
+        + "time2depth: standard input: line 4: sample 1 must be a 32-bit float, not \"?\"\n",
+    }
+  })
+}
+
+test "a well that slows a layer can make a step too coarse near it" with scenarios {
+  with_tool(() => {
+    write_file("wells.csv", "well,x,y,layer,top_m\nW,0,0,chalk,4\n")
+    input = ramp("far,50,0") + ramp("at,0,0")
+    expect run_command("{convert} --wells wells.csv --radius 50", input: input) == CommandResult {
+      exit_code: 1,
+      stdout: "far,50,0,0,4,0,4,7,9,12,16,\nat,0,0,0,4,0,8,12,16,,,\n",
+      stderr: coarse_warning("1 trace", "at"),
+    }
+  })
+}
+
 test "a slow layer that the recording doesn't cover can't make a step too coarse" with scenarios {
   with_tool(() => {
     write_file("soil.csv", "x,y,layer,top_ms,speed\n0,0,soil,0,500\n0,0,rock,40,4000\n")
@@ -351,18 +375,11 @@ test "a whole run agrees with the slow model" (
         + if has_last_line_feed { "\n" } else { "" },
     )
 
-    early = field.warnings()
-    late =
-      field.ground.warnings(places, "trace") + model.cut_off_warnings(places, has_last_line_feed)
-    warnings = outcome.stderr.lines().map(line => "{line}")
-    expect warnings.size == early.size + late.size
-    expect warnings[..early.size].sorted() == sorted_warnings(early)
-    expect warnings[early.size..].sorted() == sorted_warnings(late)
-    expect outcome.exit_code == if warnings.is_empty() { 0 } else { 1 }
-
     table = read_file("tops.csv") else panic("the table of tops wasn't saved")
     (lines, all_rows) = (outcome.stdout.lines(), table.lines())
     expect lines.size == shots.size and all_rows.size == 1 + layer_count * shots.size
+    depths = List.filled_by(48, k => (500 + 1250 * k) * mm)
+    var coarse = List<Place>()
     for i, shot in shots {
       rows = all_rows[1 + layer_count * i..][..layer_count]
       beds = tied_beds(field, shot, rows)
@@ -371,10 +388,19 @@ test "a whole run agrees with the slow model" (
       cells = lines[i].split(',').list()
       expect lines[i].starts_with("t{i},{shot.spot.x},{shot.spot.y},0.5,1.25,")
       expect cells.size == 5 + 48
-      for k, cell in cells[5..] {
-        expect model.is_cell_for(cell, shot.sample(beds, (500 + 1250 * k) * mm))
-      }
+      for k, cell in cells[5..] { expect model.is_cell_for(cell, shot.sample(beds, depths[k])) }
+
+      if shot.is_coarse(beds, depths) { coarse.push(places[i]) }
     }
+
+    early = field.warnings()
+    late =
+      field.ground.warnings(places, "trace") + model.cut_off_warnings(places, has_last_line_feed)
+    warnings = outcome.stderr.lines().map(line => "{line}")
+    expect warnings.size == early.size + late.size
+    expect warnings[..early.size].sorted() == sorted_warnings(early)
+    expect warnings[early.size..].sorted() == sorted_warnings(late)
+    expect outcome.exit_code == if warnings.is_empty() { 0 } else { 1 }
   })
 }
 

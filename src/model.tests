@@ -124,26 +124,43 @@ fn Shot.times(self) -> List<Int> {
   List.filled_by(@strengths.size, i => (@start_ms + i * @step_ms) * ms)
 }
 
-// The strength at a depth, or none if the recording doesn't cover it.
-pub fn Shot.sample(self, beds: [Bed], at_depth: Int) -> F64? {
+// The last nanosecond whose echo is no deeper than this, or none if the recording doesn't cover it.
+fn Shot.echo_time(self, beds: [Bed], at_depth: Int) -> Int? {
   times = @times()
-  var early = times[0], late = times[times.size - 1]
-  if not (depth(beds, early) <= at_depth <= depth(beds, late)) { return none }
+  var early = times[0], late = times[times.size - 1] + 1
+  if not (depth(beds, early) <= at_depth <= depth(beds, late - 1)) { return none }
 
   while late - early > 1 {
     middle = (early + late) / 2
     if depth(beds, middle) <= at_depth { early = middle } else { late = middle }
   }
 
+  early
+}
+
+// The strength at a depth, or none if the recording doesn't cover it.
+pub fn Shot.sample(self, beds: [Bed], at_depth: Int) -> F64? {
+  (times, time) = (@times(), try @echo_time(beds, at_depth))
   var sum = 0.0
-  for i, strength in @strengths { sum += F64(strength) * say_of(times, i, F64(early)) }
+  for i, strength in @strengths { sum += F64(strength) * say_of(times, i, F64(time)) }
   sum
 }
 
-// The times may be a nanosecond apart, in which a strength changes by at most 0.000255.
+// Whether any two neighboring depths that both get a value are at least two time steps apart.
+pub fn Shot.is_coarse(self, beds: [Bed], depths: [Int]) -> Bool {
+  times = depths.map(at_depth => @echo_time(beds, at_depth))
+  for i in 1..times.size {
+    (some(upper), some(lower)) = (times[i - 1], times[i]) else continue
+    if lower - upper >= 2 * @step_ms * ms { return true }
+  }
+
+  false
+}
+
+// A cell is a 32-bit float, and those are 0.000008 apart at the greatest strengths.
 pub fn is_cell_for(cell: Str, sample: F64?) -> Bool {
   expected = sample else return cell == ""
-  cell.to_float() is some(found) and found.is_near(expected, 0.0003)
+  cell.to_float() is some(found) and found.is_near(expected, 0.00001)
 }
 
 // A well's tops, as percentages of the grid's depths, so that some fit and some don't.
@@ -282,6 +299,13 @@ pub fn Ground.warnings(self, places: [Place], noun: Str) -> List<Text> {
   }
 
   lines
+}
+
+pub fn coarse_warnings(coarse: [Place]) -> List<Text> {
+  coarse.first_items(1).map(first => {
+    "echoes may have been lost between the output's depths in {counted(coarse, "trace")}, "
+      + "starting with {first.name}, so use a smaller --step"
+  })
 }
 
 pub fn cut_off_warnings(traces: [Place], has_last_line_feed: Bool) -> List<Text> {

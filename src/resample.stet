@@ -17,16 +17,19 @@ pub fn DepthAxis.count(self) -> Int {
   (@limit - @first) / @step + 1
 }
 
-// Returns the strength at each depth of the axis, or none where nothing was recorded.
-pub fn resample(recording: Recording, stack: Stack, axis: DepthAxis) -> List<F32?> {
-  claim result.size == axis.count()
-  claim every i in 0..result.size {
-    (result[i] is not none) == is_recorded(recording, stack, axis.first + i * axis.step)
+// `samples` has the strength at each depth of the axis, or none where nothing was recorded.
+// `is_coarse` says that two neighbors are far enough apart in time to lose an echo between them.
+pub data Resampled { samples: List<F32?>, is_coarse: Bool }
+
+pub fn resample(recording: Recording, stack: Stack, axis: DepthAxis) -> Resampled {
+  claim result.samples.size == axis.count()
+  claim every i in 0..result.samples.size {
+    (result.samples[i] is not none) == is_recorded(recording, stack, axis.first + i * axis.step)
   }
 
   shallowest = stack.depth_at(recording.start)
   deepest = stack.depth_at(recording.end())
-  var samples = List<F32?>()
+  var samples = List<F32?>(), is_coarse = false, time_above: Int? = none
   for i in 0..axis.count() {
     depth = axis.first + i * axis.step
     if shallowest <= depth <= deepest {
@@ -35,12 +38,15 @@ pub fn resample(recording: Recording, stack: Stack, axis: DepthAxis) -> List<F32
       proof if time < recording.start { depth_grows(layers, count, time + 1, recording.start) }
       proof if time > recording.end() { depth_grows(layers, count, recording.end(), time) }
       samples.push(recording.strength_at(time))
+      if time_above is some(above) and time - above >= 2 * recording.step { is_coarse = true }
+      time_above = time
     } else {
       samples.push(none)
+      time_above = none
     }
   }
 
-  samples
+  Resampled { samples, is_coarse }
 }
 
 pub spec fn is_recorded(recording: Recording, stack: Stack, depth: Int) -> Bool {

@@ -83,12 +83,14 @@ pub spec fn is_in_depth(line: [u8], trace: Trace, stack: Stack, axis: DepthAxis)
     }
 }
 
-// Returns the line for this trace, stretched through the stack.
-pub fn Trace.in_depth(self, stack: Stack, axis: DepthAxis) -> Text {
-  claim is_in_depth(result, self, stack, axis)
-  claim result.count_of('\n') == @header.count_of('\n') + 1
+// Returns the line for this trace, stretched through the stack, and whether the axis is too coarse
+// for it.
+pub fn Trace.in_depth(self, stack: Stack, axis: DepthAxis) -> (Text, Bool) {
+  claim is_in_depth(result.0, self, stack, axis)
+  claim result.0.count_of('\n') == @header.count_of('\n') + 1
 
-  depth_line(self, axis, resample.resample(@recording, stack, axis))
+  resampled = resample.resample(@recording, stack, axis)
+  (depth_line(self, axis, resampled.samples), resampled.is_coarse)
 }
 
 // Whether there's a cell for each sample after the first five, which is empty if the sample is

@@ -6,7 +6,7 @@ import ./stack { Layer }
 import ./units { Position, Time }
 
 data Crossed { count: Int, worst: Time, worst_place: Text }
-data Outside { count: Int, first_place: Text }
+data Places { count: Int, first_place: Text }
 
 // `noun` says what the places are, such as "trace". `crossed` is keyed by the upper and lower
 // layer.
@@ -14,8 +14,9 @@ pub type Tally {
   noun: Text,
   grid: read Grid,
   crossed: Map<(Int, Int), Crossed> = Map(),
-  outside: Outside? = none,
-  cut_off: Text? = none,  // the trace whose line had no line feed
+  outside: Places? = none,
+  coarse: Places? = none,  // the traces that the output's step is too coarse for
+  cut_off: Text? = none,   // the trace whose line had no line feed
 }
   claim every pair, _ in @crossed { 0 <= pair.0 < pair.1 < @grid.names.size }
 
@@ -38,19 +39,10 @@ pub fn Tally.inspect(edit self, position: Position, place: Str) {
   claim if @grid.covers(position) {
     @outside == old @outside
   } else {
-    @outside is some(now) and match old @outside {
-      some(was) => now.count == was.count + 1 and now.first_place == was.first_place
-      none => now.count == 1 and now.first_place == place
-    }
+    has_one_more(@outside, old @outside, place)
   }
 
-  if not @grid.covers(position) {
-    if edit @outside is some(outside) {
-      outside.count += 1
-    } else {
-      @outside = Outside { count: 1, first_place: place }
-    }
-  }
+  if not @grid.covers(position) { count_place(edit @outside, place) }
 
   column = @grid.column_at(position)
   for lower, found in crossing.find(column) {
@@ -64,6 +56,23 @@ pub fn Tally.inspect(edit self, position: Position, place: Str) {
     }
 
     if found is not none { count_crossings(edit @crossed, column, lower, place) }
+  }
+}
+
+spec fn has_one_more(now: Places?, was: Places?, place: [u8]) -> Bool {
+  now is some(after) and match was {
+    some(earlier) => after.count == earlier.count + 1 and after.first_place == earlier.first_place
+    none => after.count == 1 and after.first_place == place
+  }
+}
+
+fn count_place(edit places: Places?, place: Str) {
+  claim has_one_more(places, old places, place)
+
+  if edit places is some(seen) {
+    seen.count += 1
+  } else {
+    places = Places { count: 1, first_place: place }
   }
 }
 
@@ -125,10 +134,20 @@ spec fn overlap_of(pair: (Int, Int), column: [Layer], lower: Int, count: Int) ->
   }
 }
 
+pub fn Tally.note_coarse(edit self, trace: Str) {
+  claim has_one_more(@coarse, old @coarse, trace)
+
+  count_place(edit @coarse, trace)
+}
+
 pub fn Tally.note_cut_off(edit self, trace: Str) { @cut_off = trace }
 
 pub fn Tally.lines(self) -> List<Text> {
-  claim result.size == @crossed.size + one_if(@outside is not none) + one_if(@cut_off is not none)
+  claim result.size
+    == @crossed.size
+      + one_if(@outside is not none)
+      + one_if(@coarse is not none)
+      + one_if(@cut_off is not none)
   claim every pair, _ in @crossed {
     tells_of_crossing(result, @grid.names[pair.0], @grid.names[pair.1])
   }
@@ -145,6 +164,13 @@ pub fn Tally.lines(self) -> List<Text> {
     lines.push(
       "the grid's nearest edge was used for {@counted(outside.count)} outside it, "
         + "starting with {outside.first_place}"
+    )
+  }
+
+  if @coarse is some(coarse) {
+    lines.push(
+      "echoes may have been lost between the output's depths in {@counted(coarse.count)}, "
+        + "starting with {coarse.first_place}, so use a smaller --step"
     )
   }
 

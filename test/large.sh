@@ -19,7 +19,14 @@ awk 'BEGIN {
   for (k = 0; k < 1000; k++) samples = samples "," sin(k / 3)
   for (i = 0; i < 20000; i++) print "T" i "," i % 200 * 50 "," int(i / 200) * 100 ",0,4" samples
 }' > traces.csv
-"$PROGRAM" --grid grid.csv --wells wells.csv --radius 2000 --step 8 --to 8000 traces.csv > out.csv
+
+# In the top layer, 8 m takes about 10 ms, which is too coarse for every trace.
+code=0
+"$PROGRAM" --grid grid.csv --wells wells.csv --radius 2000 --step 8 --to 8000 traces.csv \
+  > out.csv 2> err || code=$?
+[ "$code" = 1 ]
+[ "$(wc -l < err)" -eq 1 ]
+grep -q 'in 20,000 traces, starting with T0, so use a smaller --step' err
 awk -F, 'NF != 5 + 1001 || $1 != "T" (NR - 1) || $6 == "" || $NF != "" { exit 1 }
   END { exit NR != 20000 }' out.csv
 

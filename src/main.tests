@@ -325,6 +325,23 @@ test "bad options and files are refused" with scenarios {
   })
 }
 
+test "more than 10,000,000 depths are refused, before anything is printed or saved" with scenarios {
+  with_tool(() => {
+    expect run_command("--grid flat.csv --step 0.001 --to 10000 --from 0.001") == CommandResult {}
+
+    for (to, count, input) in [
+      ("400000", "400,000,001", ""),
+      ("4000000", "4,000,000,001", ""),
+      ("10000", "10,000,001", "a,0,0,0,4,1,2\n"),
+    ] {
+      command = "--grid flat.csv --step 0.001 --to {to} --boundaries tops.csv"
+      expect run_command(command, input: input)
+        == refusal("--from, --to and --step ask for {count} depths, and the limit is 10,000,000")
+      expect read_file("tops.csv") is none
+    }
+  })
+}
+
 test "a wells file with no heading is refused" with scenarios {
   with_tool(() => {
     write_file("wells.csv", each("W,100,0,chalk,8\n", ""))

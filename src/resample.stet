@@ -8,8 +8,12 @@ pub data Recording { start: Time, step: Time, strengths: List<F32> }
 
 pub fn Recording.end(self) -> Time { @start + (@strengths.size - 1) * @step }
 
+// A whole output trace is held in memory.
+pub const max_depths = 10_000_000
+
 // The depths of the output: first, first + step, and so on, as far as limit.
-pub data DepthAxis { first: Depth, step: Depth, limit: Depth } where step > 0 and first <= limit
+pub data DepthAxis { first: Depth, step: Depth, limit: Depth }
+  where step > 0 and first <= limit and (limit - first) / step < max_depths
 
 pub fn DepthAxis.count(self) -> Int {
   claim @first + (result - 1) * @step <= @limit < @first + result * @step

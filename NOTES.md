@@ -1,9 +1,5 @@
 # Notes
 
-## Open questions
-- **Should there be a limit on the number of depths?** There's none, and one output trace is held in
-  memory. `--step 0.001 --to 400000` takes over 2 GB, and the largest request ten times that.
-
 ## Rules that must always hold
 1. A later echo always maps to a greater depth, whatever the grid and the wells say.
 2. An echo's depth is half the way that sound travels in that time, at each layer's own speed. A

@@ -15,9 +15,10 @@ which prints
     east,1000,0,0,25,0,0.7647059,0.1764706,-0.4117647,-1,-0.1666667
 
 With no file, it reads traces from standard input. The output's depths go from `--from`, or 0, to
-`--to`, every `--step` meters. The exit code is 0 if all went well, 1 if the output is complete but
-there are warnings on standard error, and 2 if the output is missing or incomplete. Any higher code
-also means that it's incomplete, such as 141 if its reader went away, or 102 if memory ran out.
+`--to`, every `--step` meters, and a request for more than 10,000,000 of them is refused. The exit
+code is 0 if all went well, 1 if every trace that was read is converted but there are warnings on
+standard error, and 2 if the output is missing or incomplete. Any higher code also means that it's
+incomplete, such as 141 if its reader went away, or 102 if memory ran out.
 
 ## The files
 Positions and depths are in meters, speeds in m/s, and times are round trips in ms. Depth 0 is the

@@ -7,7 +7,7 @@ import system
 import ./boundaries
 import ./grid { Grid }
 import ./input { Mistake, mistake }
-import ./resample { DepthAxis }
+import ./resample { DepthAxis, max_depths }
 import ./stack { Stack }
 import ./survey { Survey }
 import ./traces { Trace }
@@ -42,6 +42,15 @@ fn Options.axis(self) -> DepthAxis {
   limit = input.read_depth("--to", @to)
   if step == 0 { fail mistake("--step must be at least 0.001 m") }
   if limit < first { fail mistake("--to is above --from") }
+
+  count = (limit - first) / step + 1
+  if count > max_depths {
+    fail mistake(
+      "--from, --to and --step ask for {count.with_commas()} depths, "
+        + "and the limit is {max_depths.with_commas()}"
+    )
+  }
+
   DepthAxis { first, step, limit }
 }
 

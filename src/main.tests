@@ -328,6 +328,7 @@ test "bad options and files are refused" with scenarios {
 test "more than 10,000,000 depths are refused, before anything is printed or saved" with scenarios {
   with_tool(() => {
     expect run_command("--grid flat.csv --step 0.001 --to 10000 --from 0.001") == CommandResult {}
+    expect run_command("--grid flat.csv --step 0.002 --to 19999.999") == CommandResult {}
 
     for (to, count, input) in [
       ("400000", "400,000,001", ""),

@@ -1,5 +1,6 @@
 #!/bin/sh
-# Converts a large survey and one very long trace, and checks the shape of what comes out.
+# Converts a large survey and one very long trace, also to the most depths that are allowed, and
+# checks the shape of what comes out.
 set -eu
 
 # 101 by 101 nodes with 10 layers, of which one thins to nothing, and 100 wells.
@@ -38,3 +39,8 @@ echo >> in.csv
 "$PROGRAM" --grid grid.csv --wells wells.csv --radius 4e6 --step 1 --to 4e6 in.csv > out.csv
 [ "$(tr -cd , < out.csv | wc -c)" -eq 4000005 ]
 [ "$(tail -c 18 out.csv)" = "1999999.5,2000000" ]
+
+"$PROGRAM" --grid grid.csv --wells wells.csv --radius 4e6 --from 0.4 --step 0.4 --to 4e6 in.csv \
+  > out.csv
+[ "$(tr -cd , < out.csv | wc -c)" -eq 10000004 ]
+[ "$(tail -c 18 out.csv)" = "1999999.8,2000000" ]

@@ -377,18 +377,22 @@ fn sorted_warnings(warnings: [Text]) -> List<Text> {
   warnings.map(warning => "time2depth: warning: {warning}").sorted()
 }
 
+type QuarterMeters = Int where 1 <= it <= 200
+
 test "a whole run agrees with the slow model" (
   field: Field,
   shots: List<Shot>,
+  step: QuarterMeters,
   has_last_line_feed: Bool,
 ) with scenarios {
   with_tool(() => {
     write_file("grid.csv", field.ground.text())
     write_file("wells.csv", field.wells_text())
+    meters = F64(step) / 4.0
     places = List.filled_by(shots.size, i => Place { name: "t{i}", spot: shots[i].spot })
     outcome = run_command(
       "--grid grid.csv --wells wells.csv --radius {field.radius} --boundaries tops.csv "
-        + "--from 0.5 --step 1.25 --to 60",
+        + "--from 0.5 --step {meters} --to 60",
       input: List.filled_by(shots.size, i => shots[i].line("t{i}")).join("\n")
         + if has_last_line_feed { "\n" } else { "" },
     )
@@ -396,24 +400,25 @@ test "a whole run agrees with the slow model" (
     table = read_file("tops.csv") else panic("the table of tops wasn't saved")
     (lines, all_rows) = (outcome.stdout.lines(), table.lines())
     expect lines.size == shots.size and all_rows.size == 1 + layer_count * shots.size
-    depths = List.filled_by(48, k => (500 + 1250 * k) * mm)
-    var coarse = List<Place>()
+    var depths = List<Int>(), coarse = List<Place>()
+    for millimeters in 500..=60_000 by 250 * step { depths.push(millimeters * mm) }
     for i, shot in shots {
       rows = all_rows[1 + layer_count * i..][..layer_count]
       beds = tied_beds(field, shot, rows)
       expect rows.join("\n") == shot.rows("t{i}", beds).join("\n")
 
       cells = lines[i].split(',').list()
-      expect lines[i].starts_with("t{i},{shot.spot.x},{shot.spot.y},0.5,1.25,")
-      expect cells.size == 5 + 48
+      expect lines[i].starts_with("t{i},{shot.spot.x},{shot.spot.y},0.5,{meters},")
+      expect cells.size == 5 + depths.size
       for k, cell in cells[5..] { expect model.is_cell_for(cell, shot.sample(beds, depths[k])) }
 
       if shot.is_coarse(beds, depths) { coarse.push(places[i]) }
     }
 
     early = field.warnings()
-    late =
-      field.ground.warnings(places, "trace") + model.cut_off_warnings(places, has_last_line_feed)
+    late = field.ground.warnings(places, "trace")
+      + model.coarse_warnings(coarse)
+      + model.cut_off_warnings(places, has_last_line_feed)
     warnings = outcome.stderr.lines().map(line => "{line}")
     expect warnings.size == early.size + late.size
     expect warnings[..early.size].sorted() == sorted_warnings(early)
@@ -423,7 +428,6 @@ test "a whole run agrees with the slow model" (
 }
 
 type SampleCount = Int where 3 <= it <= 12
-type QuarterMeters = Int where 1 <= it <= 200
 
 fn filled_cells(line: Str) -> List<F64> {
   line.split(',').list()[5..].filter_map(cell => cell.to_float())

@@ -63,6 +63,12 @@ The proofs are about the numbers once they've been read. Reading them is only te
   depth that was asked for. A cell is empty exactly when its depth is outside the recording, in the
   layers under that trace. The numbers in the cells are only tested, and so is splitting the input
   into lines.
+- **Lost echoes.** A trace is judged too coarse exactly when two neighboring depths that both get a
+  value are at least two time steps apart. In any other trace, an echo from between two such depths
+  is less than one time step from one of them. That it then counts toward that value, and that each
+  coarse trace is counted in the warning, are only tested.
+- **The number of depths** is never more than 10,000,000. That just the larger requests are refused
+  is only tested.
 - **The grid.** Its lines rise, and each node has every layer. At a node, the grid gives that node's
   layers. Elsewhere each top and speed is within 1 ns or 1 mm/s of the exact blend of the four nodes
   around it, or of the nearest edge. A top is then only moved if one above it is later, and to that
@@ -90,6 +96,11 @@ Those grids have 4 layers and up to 16 nodes. The comparison covers:
 - Which of a well's tops are left out.
 - The text of each warning, and the exit code.
 - Each row of `--boundaries`.
+
+Other whole runs check that:
+- Each sample between two filled depths changes the output, or else there's a warning.
+- Input that stops at any byte of a small survey gets the warning or an error, unless only blanks
+  follow its last line feed.
 
 Examples and damaged input cover:
 - Reading the options and the files, and the messages for their mistakes.

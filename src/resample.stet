@@ -31,10 +31,15 @@ pub fn resample(recording: Recording, stack: Stack, axis: DepthAxis) -> Resample
     (result.samples[i] is not none) == is_recorded(recording, stack, axis.first + i * axis.step)
   }
 
+  claim result.is_coarse == has_gap(recording, stack, axis, axis.count())
+
   shallowest = stack.depth_at(recording.start)
   deepest = stack.depth_at(recording.end())
   var samples = List<F32?>(), is_coarse = false, time_above: Int? = none
   for i in 0..axis.count() {
+    invariant time_above == if i == 0 { none } else { read_time(recording, stack, axis, i - 1) }
+    invariant is_coarse == has_gap(recording, stack, axis, i)
+
     depth = axis.first + i * axis.step
     if shallowest <= depth <= deepest {
       time = stack.time_at(depth)
@@ -56,6 +61,50 @@ pub fn resample(recording: Recording, stack: Stack, axis: DepthAxis) -> Resample
 pub spec fn is_recorded(recording: Recording, stack: Stack, depth: Int) -> Bool {
   last_time = recording.start + (recording.strengths.size - 1) * recording.step
   stack.true_depth(recording.start) <= depth <= stack.true_depth(last_time)
+}
+
+// The echo time of one of the axis's depths, if it gets a value.
+spec fn read_time(recording: Recording, stack: Stack, axis: DepthAxis, index: Int) -> Int? {
+  depth = try Depth.of(axis.first + index * axis.step)
+  if is_recorded(recording, stack, depth) { stack.time_at(depth) } else { none }
+}
+
+// Whether two neighbors among the first `count` depths both get a value, and are at least two time
+// steps apart.
+pub spec fn has_gap(recording: Recording, stack: Stack, axis: DepthAxis, count: Int) -> Bool {
+  any i in 1..count {
+    read_time(recording, stack, axis, i - 1) is some(upper)
+      and read_time(recording, stack, axis, i) is some(lower)
+      and lower - upper >= 2 * recording.step
+  }
+}
+
+// With no gap, an echo from between two filled depths is less than a time step from one of them,
+// which is near enough to count toward it.
+pub proof fn no_echo_is_passed_over(
+  recording: Recording,
+  stack: Stack,
+  axis: DepthAxis,
+  index: Int,
+  echo: Time,
+) {
+  require not has_gap(recording, stack, axis, axis.count()), 1 <= index < axis.count()
+
+  spec (above, below) = (axis.first + (index - 1) * axis.step, axis.first + index * axis.step)
+
+  require is_recorded(recording, stack, above), is_recorded(recording, stack, below)
+  require above <= stack.true_depth(echo) <= below
+
+  claim (stack.time_at(above) - echo).abs() < recording.step
+    or (stack.time_at(below) - echo).abs() < recording.step
+
+  (upper, lower) = (stack.time_at(above), stack.time_at(below))
+  prove read_time(recording, stack, axis, index - 1) == upper
+  prove read_time(recording, stack, axis, index) == lower
+  if echo < upper { depth_grows(stack.layers, stack.layers.size, echo, upper) }
+  if echo > lower {
+    depth_grows(stack.layers, stack.layers.size, lower + 1, echo)
+  }
 }
 
 // Reads the straight line between the two samples around this time.

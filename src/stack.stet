@@ -67,6 +67,7 @@ pub fn Stack.depth_at(self, time: Time) -> Depth {
 // Returns the time of an echo from this depth, rounded down. It may be later than any Time.
 pub fn Stack.time_at(self, depth: Depth) -> Int {
   claim result >= 0 and @true_depth(result) <= depth < @true_depth(result + 1)
+  claim never panics
 
   index = @top_depths.partition_point(top => top <= depth) - 1
   layer = @layers[index]

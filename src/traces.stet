@@ -88,6 +88,7 @@ pub spec fn is_in_depth(line: [u8], trace: Trace, stack: Stack, axis: DepthAxis)
 pub fn Trace.in_depth(self, stack: Stack, axis: DepthAxis) -> (Text, Bool) {
   claim is_in_depth(result.0, self, stack, axis)
   claim result.0.count_of('\n') == @header.count_of('\n') + 1
+  claim result.1 == resample.has_gap(@recording, stack, axis, axis.count())
 
   resampled = resample.resample(@recording, stack, axis)
   (depth_line(self, axis, resampled.samples), resampled.is_coarse)

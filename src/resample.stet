@@ -99,8 +99,6 @@ pub proof fn no_echo_is_passed_over(
     or (stack.time_at(below) - echo).abs() < recording.step
 
   (upper, lower) = (stack.time_at(above), stack.time_at(below))
-  prove read_time(recording, stack, axis, index - 1) == upper
-  prove read_time(recording, stack, axis, index) == lower
   if echo < upper { depth_grows(stack.layers, stack.layers.size, echo, upper) }
   if echo > lower {
     depth_grows(stack.layers, stack.layers.size, lower + 1, echo)

@@ -35,8 +35,8 @@
 - A well's top that needs less than half or more than twice the grid's speeds, from the last top
   that fitted, is left out with a warning. That covers tops that are out of order, and a layer that
   only one of the grid and the well has.
-- Wells never move a top in time. So a layer that a well lacks keeps its thickness, and the top under
-  it is left out with that warning.
+- Wells never move a top in time. So a layer that a well lacks keeps its thickness, and the top
+  under it is left out with that warning.
 - Where a layer is thicker than at a well, the well changes it by the same meters and not the same
   share, so that a small error at a wedge's thin end stays small.
 - The grid and the wells file must begin with their headings, so an empty file is refused. A wells

@@ -49,7 +49,7 @@ above each top are scaled so that it comes out at the well's depth, and that fad
 through that top, and `crosses` names the layer whose top it crosses above in the grid, if any.
 
 NOTES.md has the finer rules. One core converts about 17,000 traces of 1,000 samples a second.
-Memory doesn't grow with the number of traces, and takes about 15 bytes for each sample of one.
+Memory doesn't grow with the number of traces, and takes 15 to 20 bytes for each sample of one.
 
 ## What's proved
 The proofs are about the numbers once they've been read. Reading them is only tested.

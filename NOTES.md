@@ -9,12 +9,16 @@
 5. Layer tops that cross each other are never passed over in silence.
 6. At a well, each top comes out at the well's depth, or else I'm told that it couldn't. A well
    changes nothing outside its radius.
-7. A run whose last trace has no line break never exits with 0.
+7. A run on text whose last trace has no line break never exits with 0.
 8. An input sample that lies between two filled depths counts toward at least one of them, or else
    I'm warned.
+9. SEG-Y output differs from the input's headers only in the format, the unit of length, the sample
+   counts, the steps and the traces' starts. Every trace in it is whole and the same length, even if
+   bad input stops the run.
+10. A trace gets the same values and the same empty depths, whichever form it's read or written in.
+11. SEG-Y input that ends inside a header or a trace always exits with 2.
 
 ## Other rules
-- Traces are comma-separated text, so SEG-Y has to be exported first.
 - The grid's tops are in echo time, and a layer reaches from its own top to the next layer's.
 - "Crossed layer boundaries" are reported in both senses: tops that cross each other on standard
   error, and the tops that a trace passes through in the file that `--boundaries` names.
@@ -58,3 +62,11 @@
 - Samples are 32-bit floats. Other numbers are rounded to 1 mm, 1 mm/s or 1 ns. So that the
   arithmetic is exact in 64 bits, times are from 0 to 200 s, depths from 0 to 4,000 km, the grid's
   speeds from 10 to 20,000 m/s, and x and y within 1,000,000 km of 0.
+- SEG-Y's file headers, with any further ones, are read and judged before anything is printed, even
+  the grid's warnings. Empty SEG-Y input is cut off. So is a trace that's both bad and incomplete.
+- A SEG-Y position is rounded to 1 mm just as the same number is in text. A sample that's too small
+  for a 32-bit float becomes 0, and keeps its sign.
+- With `--out segy`, `--step` and `--from` are judged as they were written, and not once they're
+  rounded to 1 mm. So `--step 2.0004` is refused.
+- With `--out segy`, `--boundaries` is refused if it's the same file, pipe or device as standard
+  output, even /dev/null. Another program that joins the two later can't be seen.

@@ -41,8 +41,15 @@ pub fn read_position(x: Str, y: Str) -> Position {
 }
 
 fn read_coordinate(name: Str, text: Str) -> Coordinate {
-  if scaled(text, 1e3) is some(mm) and Coordinate.of(mm) is some(coordinate) { return coordinate }
+  if text.trim().to_float() is some(meters) and nearest_coordinate(meters) is some(coordinate) {
+    return coordinate
+  }
+
   fail mistake("{name} must be a number of meters within 1,000,000,000 of 0, not \"{text}\"")
+}
+
+pub fn nearest_coordinate(meters: F64) -> Coordinate? {
+  Coordinate.of(try (meters * 1e3).round().to_int())
 }
 
 pub fn read_time(name: Str, text: Str) -> Time {

@@ -2,16 +2,24 @@
 import ./input { Mistake, mistake }
 import ./resample { DepthAxis, Recording, is_recorded }
 import ./stack { Stack }
-import ./units { Position, max_time }
+import ./units { Position, Time, max_time, thousandths_text }
 
-// `header` is the line's id, x and y, exactly as they were written.
+// `header` is the id, x and y that begin the trace's line. If it was read as text, they're exactly
+// as they were written.
 pub type Trace {
-  pub readonly header: Str,
-  pub readonly id: Str,
+  pub readonly header: Text,
+  pub readonly id: Text,
   pub readonly position: Position,
   pub readonly recording: Recording,
 }
   claim @header.parts(',').size == 3
+
+pub fn Trace.new(id: Str, position: Position, take recording: Recording) -> Trace {
+  proved require not id.has(',')
+
+  header = "{id},{thousandths_text(position.x)},{thousandths_text(position.y)}"
+  Trace { header, id, position, recording }
+}
 
 pub fn read(line: Str) -> Trace {
   spec cells = line.parts(',')
@@ -60,6 +68,13 @@ fn read_recording(start_cell: Str, step_cell: Str, cells: Str) -> Recording {
     strengths.push(strength)
   }
 
+  checked_recording(start, step, strengths)
+}
+
+pub fn checked_recording(start: Time, step: Time, take strengths: List<F32>) -> Recording {
+  require step > 0
+
+  if strengths.is_empty() { fail mistake("the trace has no samples") }
   if strengths.size - 1 > (max_time - start) / step {
     fail mistake("the recording must end by 200,000 ms")
   }

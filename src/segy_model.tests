@@ -1,0 +1,43 @@
+// Builds SEG-Y for the tests. Like the slow model, it's written from README.md, and has to stay
+// free of the tool's own code.
+
+// A number in a header: its first and last byte, counting from 1, and its value.
+pub type Entry = (Int, Int, Int)
+
+pub fn big_endian(values: [Int], width: Int) -> List<u8> {
+  values.flat_map(value => List.filled_by(width, i => u8.wrap(value >> (8 * (width - 1 - i)))))
+}
+
+pub fn floats(values: [F32]) -> List<u8> { big_endian(values.map(value => Int(value.bits())), 4) }
+
+pub fn with_entries(take header: List<u8>, entries: [Entry]) -> List<u8> {
+  for (first, last, value) in entries {
+    header[first - 1..last].copy_from(big_endian([value], last - first + 1))
+  }
+
+  header
+}
+
+pub fn text_header(words: Str) -> List<u8> { words.pad_end(3200).into_bytes() }
+
+// The file's step is 8 ms, unless an entry gives another.
+pub fn file_header(format: Int, count: Int, entries: [Entry] = []) -> List<u8> {
+  blank = text_header("C 1 SURVEY") + List.filled(400, u8(0))
+  with_entries(blank, [(3217, 3218, 8000), (3221, 3222, count), (3225, 3226, format)] + entries)
+}
+
+pub fn trace_header(entries: [Entry] = []) -> List<u8> {
+  with_entries(List.filled(240, u8(0)), entries)
+}
+
+pub fn numbered(in_line: Int, crossline: Int) -> List<Entry> {
+  [(189, 192, in_line), (193, 196, crossline)]
+}
+
+pub fn placed(x: Int, y: Int, scalar: Int = 0) -> List<Entry> {
+  [(181, 184, x), (185, 188, y), (71, 72, scalar)]
+}
+
+pub fn sampled(count: Int, step: Int = 0, start: Int = 0) -> List<Entry> {
+  [(115, 116, count), (117, 118, step), (109, 110, start)]
+}

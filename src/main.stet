@@ -1,4 +1,4 @@
-// The command: it reads the grid and the wells, and then converts the traces one line at a time.
+// The command: it reads the grid and the wells, and then converts the traces one at a time.
 must only panic explicitly
 
 import cli
@@ -8,24 +8,30 @@ import ./boundaries
 import ./grid { Grid }
 import ./input { Mistake, mistake }
 import ./resample { DepthAxis, max_depths }
+import ./segy { XyBytes }
+import ./segy_input
 import ./stack { Stack }
 import ./survey { Survey }
 import ./traces { Trace }
 import ./warnings { Tally }
 import ./wells
 
+type Form = text | segy
+
 // Stretches seismic traces from echo time to depth, and writes them to standard output.
-// Each line of TRACES, or of standard input, is id,x,y,start_ms,step_ms and then the samples.
-// The exit code is 1 if the output is complete but there were warnings, and 2 if it's incomplete.
+// As text, each line of TRACES, or of standard input, is id,x,y,start_ms,step_ms and then the
+// samples. The exit code is 1 if the output is complete but there were warnings, and 2 if it's
+// incomplete.
 data Options {
   traces: cli.FileOrDash?,
-  grid: cli.File,         // the layers, as CSV with the columns x, y, layer, top_ms and speed
-  step: Text,             // the distance between output samples
-  from: Text = "0",       // the first depth
-  to: Text,               // the greatest depth
-  wells: cli.File?,       // known depths, as CSV with the columns well, x, y, layer and top_m
-  radius: Text?,          // how far from a well its depths have an effect
-  boundaries: cli.File?,  // where to write the layer tops under each trace, as CSV
+  grid: cli.File,            // the layers, as CSV with the columns x, y, layer, top_ms and speed
+  step: Text,                // the distance between output samples
+  from: Text = "0",          // the first depth
+  to: Text,                  // the greatest depth
+  wells: cli.File?,          // known depths, as CSV with the columns well, x, y, layer and top_m
+  radius: Text?,             // how far from a well its depths have an effect
+  boundaries: cli.File?,     // where to write the layer tops under each trace, as CSV
+  input_form: Form = :text,  // the form that the traces are read in
 } where (wells is none) == (radius is none), "--wells and --radius go together"
 
 Options is cli.Cli {
@@ -34,6 +40,7 @@ Options is cli.Cli {
   from as "--from METERS"
   to as "--to METERS"
   radius as "--radius METERS"
+  input_form as "--in"
 }
 
 fn Options.axis(self) -> DepthAxis {
@@ -70,18 +77,50 @@ fn read_grid(file: cli.File) -> Grid {
   grid.read(text) catch e { fail e.in_file(file.text()) }
 }
 
-// Holds only one trace at a time, so a survey can be larger than memory. `handle` is also told
-// whether the trace's line ended with a line feed.
-fn each_trace(file: cli.FileOrDash?, handle: fn(Trace, Bool) fails io.Error) {
+fn name_of(file: cli.FileOrDash?) -> Text { file?.file()?.text() else "standard input" }
+
+// Reads SEG-Y as far as its first trace. Returns none if the input is text.
+fn open_segy(options: Options) -> segy_input.Reader? {
+  if options.input_form is :text { return none }
+
+  stream = io.reader_or_stdin(options.traces?.path())
+  segy_input.Reader.open(stream, XyBytes {}) catch Mistake(e) {
+    fail e.in_file(name_of(options.traces))
+  }
+}
+
+// What a trace was read from.
+type Origin = line | line_without_feed | segy(header: List<u8>)
+
+// Holds only one trace at a time, so a survey can be larger than memory.
+fn each_trace(
+  file: cli.FileOrDash?,
+  edit from_segy: segy_input.Reader?,
+  handle: fn(Trace, Origin) fails io.Error,
+) {
+  {
+    if edit from_segy is some(reader) {
+      while reader.read_trace() is some((trace, header)) { handle(trace, :segy(header)) }
+    } else {
+      each_text_trace(file, handle)
+    }
+  } catch Mistake(e) {
+    fail e.in_file(name_of(file))
+  }
+}
+
+fn each_text_trace(file: cli.FileOrDash?, handle: fn(Trace, Origin) fails io.Error) {
   var reader = io.reader_or_stdin(file?.path()), line_number = 0
   {
     while read_line(edit reader) is some((bytes, has_line_feed)) {
       line_number += 1
       line = bytes.utf8() else fail mistake("the line isn't UTF-8")
-      if not line.is_blank() { handle(traces.read(line), has_line_feed) }
+      if not line.is_blank() {
+        handle(traces.read(line), if has_line_feed { :line } else { :line_without_feed })
+      }
     }
   } catch Mistake(e) {
-    fail e.on_line(line_number).in_file(file?.file()?.text() else "standard input")
+    fail e.on_line(line_number)
   }
 }
 
@@ -99,6 +138,7 @@ fn read_line(edit reader: io.Reader) -> (List<u8>, Bool)? {
 // it gave.
 fn convert_traces(
   file: cli.FileOrDash?,
+  edit from_segy: segy_input.Reader?,
   model: Survey,
   axis: DepthAxis,
   note: fn(Trace, Grid, Stack) fails io.Error,
@@ -119,9 +159,9 @@ fn convert_traces(
   } except [note]
 
   var tally = Tally.new("trace", model.grid)
-  io.with_stdout(print => each_trace(file, (trace, has_line_feed) => {
+  io.with_stdout(print => each_trace(file, edit from_segy, (trace, origin) => {
     tally.inspect(trace.position, trace.id)
-    if not has_line_feed { tally.note_cut_off(trace.id) }
+    if origin is :line_without_feed { tally.note_cut_off(trace.id) }
     stack = model.stack_at(trace.position)
     (line, is_coarse) = trace.in_depth(stack, axis)
     if is_coarse { tally.note_coarse(trace.id) }
@@ -165,10 +205,11 @@ fn run(options: Options) -> Int {
   claim never uses Stdout except [convert_traces, io.save_or_print]
 
   // The warnings about the grid and the wells are all given before the first trace is converted.
-  claim before convert_traces(_, used, _, _) { are_given(used.warnings) }
+  claim before convert_traces(model: used) { are_given(used.warnings) }
 
   axis = options.axis()
   model = read_survey(options)
+  var from_segy = open_segy(options)
   warn_of(model.warnings)
 
   var about_traces: Size = 0
@@ -176,12 +217,16 @@ fn run(options: Options) -> Int {
     refuse_to_overwrite(options, out)
     io.save_or_print(out.path(), add => {
       add(boundaries.header)
-      about_traces = convert_traces(options.traces, model, axis, (trace, layers, stack) => {
-        add(boundaries.rows(trace, layers, stack))
-      })
+      about_traces = convert_traces(
+        options.traces,
+        edit from_segy,
+        model,
+        axis,
+        (trace, layers, stack) => { add(boundaries.rows(trace, layers, stack)) },
+      )
     })
   } else {
-    about_traces = convert_traces(options.traces, model, axis, (_, _, _) => {})
+    about_traces = convert_traces(options.traces, edit from_segy, model, axis, (_, _, _) => {})
   }
 
   model.warnings.size + about_traces

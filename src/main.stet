@@ -8,7 +8,7 @@ import ./boundaries
 import ./grid { Grid }
 import ./input { Mistake, mistake }
 import ./resample { DepthAxis, max_depths }
-import ./segy { XyBytes }
+import ./segy { XyByte, XyBytes }
 import ./segy_input
 import ./stack { Stack }
 import ./survey { Survey }
@@ -32,7 +32,10 @@ data Options {
   radius: Text?,             // how far from a well its depths have an effect
   boundaries: cli.File?,     // where to write the layer tops under each trace, as CSV
   input_form: Form = :text,  // the form that the traces are read in
-} where (wells is none) == (radius is none), "--wells and --radius go together"
+  xy_bytes: Text?,           // where x and y begin in a SEG-Y trace's header, if not at 181,185
+}
+  where (wells is none) == (radius is none), "--wells and --radius go together",
+    xy_bytes is none or input_form is :segy, "--xy-bytes needs --in segy"
 
 Options is cli.Cli {
   traces as "TRACES"
@@ -41,6 +44,7 @@ Options is cli.Cli {
   to as "--to METERS"
   radius as "--radius METERS"
   input_form as "--in"
+  xy_bytes as "--xy-bytes X,Y"
 }
 
 fn Options.axis(self) -> DepthAxis {
@@ -83,10 +87,17 @@ fn name_of(file: cli.FileOrDash?) -> Text { file?.file()?.text() else "standard 
 fn open_segy(options: Options) -> segy_input.Reader? {
   if options.input_form is :text { return none }
 
+  xy_bytes = if options.xy_bytes is some(places) { read_xy_bytes(places) } else { XyBytes {} }
   stream = io.reader_or_stdin(options.traces?.path())
-  segy_input.Reader.open(stream, XyBytes {}) catch Mistake(e) {
+  segy_input.Reader.open(stream, xy_bytes) catch Mistake(e) {
     fail e.in_file(name_of(options.traces))
   }
+}
+
+fn read_xy_bytes(text: Str) -> XyBytes {
+  [some(x), some(y)] = text.split(',').map(place => XyByte.of(try place.trim().to_int()))
+    else fail mistake("--xy-bytes must be two numbers from 1 to 237, such as 73,77, not \"{text}\"")
+  XyBytes { x, y }
 }
 
 // What a trace was read from.

@@ -559,3 +559,51 @@ test "wherever SEG-Y stops, it's only taken as whole between traces" with scenar
     }
   })
 }
+
+test "--xy-bytes says where the position is" with scenarios {
+  with_tool(() => {
+    write_file("wells.csv", "well,x,y,layer,top_m\nW,50,3,rock,20\n")
+    write_file(
+      "grid.csv",
+      """
+        x,y,layer,top_ms,speed
+        0,0,clay,0,1000
+        0,0,rock,16,4000
+        100,0,clay,0,3000
+        100,0,rock,16,4000
+        """,
+    )
+
+    both = placed(100, 0) + sampled(4) + [(77, 80, 3)]
+    input = file_header(3, 4, [(3255, 3256, 1)])
+      + trace_header(both + numbered(7, 1) + [(73, 76, 50), (89, 90, 1)])
+      + big_endian([0, 256, 512, 768], 2)
+      + trace_header(both + numbered(7, 2))
+      + big_endian([0, 8, 16, 24], 2)
+    write_file("in.sgy", input)
+
+    command = "--grid grid.csv --in segy --wells wells.csv --radius 20 --step 10 --to 40 in.sgy"
+    expect run_command("{command} --xy-bytes 73,77") == CommandResult {
+      exit_code: 1,
+      stdout: "7:1,50,3,0,10,0,256,512,672,\n7:2,0,3,0,10,0,17,22,,\n",
+      stderr: coarse_warning("1 trace", "7:2"),
+    }
+  })
+}
+
+test "--xy-bytes takes two places from 1 to 237, and needs --in segy" with scenarios {
+  with_tool(() => {
+    command = "{from_segy} --step 8 --to 0 --xy-bytes"
+    input = file_header(8, 1) + trace_header([(1, 4, -3), (237, 240, 4)]) + big_endian([9], 1)
+    expect run_command("{command} 237,1", input: input)
+      == CommandResult { stdout: "1,4,-3,0,8,9\n" }
+
+    for places in ["0,77", "73,238", "73", "73,", "73,77,81", "73.5,77"] {
+      expect run_command("{command} {places}", input: input)
+        == refusal("--xy-bytes must be two numbers from 1 to 237, such as 73,77, not \"{places}\"")
+    }
+
+    on_text = run_command("{convert} --xy-bytes 181,185")
+    expect on_text.exit_code == 2 and on_text.stderr.contains("--xy-bytes needs --in segy")
+  })
+}

@@ -64,6 +64,11 @@ pub fn read_distance(name: Str, text: Str) -> Distance {
 
 pub fn read_depth(name: Str, text: Str) -> Depth { read_distance(name, text) * depth_per_mm }
 
+// Whether this number of meters is read without being rounded.
+pub fn is_whole_mm(text: Str) -> Bool {
+  scaled(text, 1e3) is some(mm) and text.trim().to_float() == F64(mm) / 1e3
+}
+
 pub fn read_speed(text: Str) -> GridSpeed {
   if scaled(text, 1e3) is some(count) and GridSpeed.of(count) is some(speed) { return speed }
   fail mistake("speed must be from 10 to 20,000 m/s, not \"{text}\"")

@@ -19,3 +19,10 @@ test "a table gives all its rows if its first line names every column, and is re
     expect each_row<Pair>(text, _ => {}) fails Mistake { .. }
   }
 }
+
+test "each step that SEG-Y can hold is whole, and a finer one isn't" {
+  for mm in 1..=32_767 {
+    meters = "{mm / 1000}.{(mm % 1000).zero_pad(3)}"
+    expect is_whole_mm(meters) and is_whole_mm(" {mm}e-3") and not is_whole_mm("{meters}001")
+  }
+}

@@ -10,6 +10,7 @@ import ./input { Mistake, mistake }
 import ./resample { DepthAxis, max_depths }
 import ./segy { XyByte, XyBytes }
 import ./segy_input
+import ./segy_output
 import ./stack { Stack }
 import ./survey { Survey }
 import ./traces { Trace }
@@ -24,18 +25,20 @@ type Form = text | segy
 // incomplete.
 data Options {
   traces: cli.FileOrDash?,
-  grid: cli.File,            // the layers, as CSV with the columns x, y, layer, top_ms and speed
-  step: Text,                // the distance between output samples
-  from: Text = "0",          // the first depth
-  to: Text,                  // the greatest depth
-  wells: cli.File?,          // known depths, as CSV with the columns well, x, y, layer and top_m
-  radius: Text?,             // how far from a well its depths have an effect
-  boundaries: cli.File?,     // where to write the layer tops under each trace, as CSV
-  input_form: Form = :text,  // the form that the traces are read in
-  xy_bytes: Text?,           // where x and y begin in a SEG-Y trace's header, if not at 181,185
+  grid: cli.File,             // the layers, as CSV with the columns x, y, layer, top_ms and speed
+  step: Text,                 // the distance between output samples
+  from: Text = "0",           // the first depth
+  to: Text,                   // the greatest depth
+  wells: cli.File?,           // known depths, as CSV with the columns well, x, y, layer and top_m
+  radius: Text?,              // how far from a well its depths have an effect
+  boundaries: cli.File?,      // where to write the layer tops under each trace, as CSV
+  input_form: Form = :text,   // the form that the traces are read in
+  output_form: Form = :text,  // the form that they're written in
+  xy_bytes: Text?,            // where x and y begin in a SEG-Y trace's header, if not at 181,185
 }
   where (wells is none) == (radius is none), "--wells and --radius go together",
-    xy_bytes is none or input_form is :segy, "--xy-bytes needs --in segy"
+    xy_bytes is none or input_form is :segy, "--xy-bytes needs --in segy",
+    output_form is :text or input_form is :segy, "--out segy needs --in segy"
 
 Options is cli.Cli {
   traces as "TRACES"
@@ -44,6 +47,7 @@ Options is cli.Cli {
   to as "--to METERS"
   radius as "--radius METERS"
   input_form as "--in"
+  output_form as "--out"
   xy_bytes as "--xy-bytes X,Y"
 }
 
@@ -62,7 +66,15 @@ fn Options.axis(self) -> DepthAxis {
     )
   }
 
-  DepthAxis { first, step, limit }
+  axis = DepthAxis { first, step, limit }
+  if @output_form is :segy {
+    // The axis has been rounded to 1 mm, so only the options' text can show a finer part.
+    if not input.is_whole_mm(@step) { fail mistake(segy_output.step_rule) }
+    if not input.is_whole_mm(@from) { fail mistake(segy_output.from_rule) }
+    segy_output.check_axis(axis)
+  }
+
+  axis
 }
 
 fn read_survey(options: Options) -> Survey {
@@ -148,7 +160,7 @@ fn read_line(edit reader: io.Reader) -> (List<u8>, Bool)? {
 // Prints each trace in depth, and passes it to `note` with its layers. Returns how many warnings
 // it gave.
 fn convert_traces(
-  file: cli.FileOrDash?,
+  options: Options,
   edit from_segy: segy_input.Reader?,
   model: Survey,
   axis: DepthAxis,
@@ -170,15 +182,27 @@ fn convert_traces(
   } except [note]
 
   var tally = Tally.new("trace", model.grid)
-  io.with_stdout(print => each_trace(file, edit from_segy, (trace, origin) => {
-    tally.inspect(trace.position, trace.id)
-    if origin is :line_without_feed { tally.note_cut_off(trace.id) }
-    stack = model.stack_at(trace.position)
-    (line, is_coarse) = trace.in_depth(stack, axis)
-    if is_coarse { tally.note_coarse(trace.id) }
-    print(line)
-    note(trace, model.grid, stack)
-  })) catch e {
+  io.with_stdout(print => {
+    if options.output_form is :segy and from_segy is some(reader) {
+      print(segy_output.file_headers(reader.headers, axis))
+    }
+
+    each_trace(options.traces, edit from_segy, (trace, origin) => {
+      tally.inspect(trace.position, trace.id)
+      if origin is :line_without_feed { tally.note_cut_off(trace.id) }
+      stack = model.stack_at(trace.position)
+      (bytes, is_coarse) = if options.output_form is :segy and origin is :segy(header) {
+        segy_output.in_depth(header, trace.recording, stack, axis)
+      } else {
+        (line, is_line_coarse) = trace.in_depth(stack, axis)
+        (line.into_bytes(), is_line_coarse)
+      }
+
+      if is_coarse { tally.note_coarse(trace.id) }
+      print(bytes)
+      note(trace, model.grid, stack)
+    })
+  }) catch e {
     warn_of(tally.lines())
     fail e
   }
@@ -229,7 +253,7 @@ fn run(options: Options) -> Int {
     io.save_or_print(out.path(), add => {
       add(boundaries.header)
       about_traces = convert_traces(
-        options.traces,
+        options,
         edit from_segy,
         model,
         axis,
@@ -237,7 +261,7 @@ fn run(options: Options) -> Int {
       )
     })
   } else {
-    about_traces = convert_traces(options.traces, edit from_segy, model, axis, (_, _, _) => {})
+    about_traces = convert_traces(options, edit from_segy, model, axis, (_, _, _) => {})
   }
 
   model.warnings.size + about_traces

@@ -5,6 +5,7 @@ import server/scenarios {
 import ./model { Bed, Field, Place, Shot, layer_count, mm }
 import ./segy_model {
   big_endian, file_header, floats, numbered, placed, sampled, text_header, trace_header,
+  with_entries,
 }
 
 // A fast wedge of chalk, which thins to nothing at x = 0.
@@ -510,7 +511,7 @@ test "a bad SEG-Y trace stops the run, and is named by its number" with scenario
     }
 
     write_file("in.sgy", input)
-    expect run_command("{from_segy} --step 4 --to 8 in.sgy") == CommandResult {
+    expect run_command("{from_segy} --out text --step 4 --to 8 in.sgy") == CommandResult {
       ..refusal("in.sgy: trace 3: the position must be in meters, not angles"),
       stdout: "1,0,0,0,4,65536,32769,2\n2,0,0,0,4,3,3.5,4\n",
     }
@@ -522,7 +523,7 @@ test "a SEG-Y file is refused before anything is printed or saved" with scenario
     write_file("wedge.csv", wedge.replace("0,0,shale,8,", "0,0,shale,0,"))
     input = file_header(4, 2) + trace_header(sampled(2)) + big_endian([1, 2], 4)
     expect run_command(
-      "{convert} --in segy --boundaries {each("tops.csv", "/dev/stdout")}",
+      "{convert} --in segy --out {each("text", "segy")} --boundaries {each("tops.csv", "/dev/stdout")}",
       input: input,
     ) == refusal("standard input: the sample format must be 1, 2, 3, 5 or 8, not 4")
     expect read_file("tops.csv") is none
@@ -605,5 +606,119 @@ test "--xy-bytes takes two places from 1 to 237, and needs --in segy" with scena
 
     on_text = run_command("{convert} --xy-bytes 181,185")
     expect on_text.exit_code == 2 and on_text.stderr.contains("--xy-bytes needs --in segy")
+  })
+}
+
+const to_segy = "{from_segy} --out segy"
+
+// Like a CommandResult, for output that isn't text.
+data BinaryResult { exit_code: Int = 0, stdout: List<u8> = [], stderr: Text = "" }
+
+fn run_binary(arguments: Str, input: [u8]) -> BinaryResult {
+  process = start_command(arguments, piped_input: input)
+  exit_code = process.wait_for_exit(1m) else panic("the tool didn't end")
+  BinaryResult { exit_code, stdout: process.stdout_bytes(), stderr: process.stderr() }
+}
+
+// Fills a header with letters, so that a byte that's lost or moved shows.
+fn lettered(size: Int, letter_a: u8, offset: Int, entries: [segy_model.Entry]) -> List<u8> {
+  with_entries(List.filled_by(size, i => letter_a + u8((offset + i) % 26)), entries)
+}
+
+test "SEG-Y output keeps the input's headers" with scenarios {
+  file = with_entries(
+    text_header("C 1 SURVEY") + lettered(400, 'a', 0, []) + text_header("((MORE))"),
+    [(3501, 3504, 0x0100_0000), (3505, 3506, 1)],
+  )
+  both = [(89, 90, 1), (215, 216, 1)]
+  first = lettered(240, 'A', 1, numbered(1, 1) + placed(10, 3, 1) + both)
+  second = lettered(240, 'A', 2, numbered(1, 2) + placed(20, 3, 1) + both)
+
+  input = with_entries(file, [
+    (3217, 3218, 8000),
+    (3221, 3222, 4),
+    (3225, 3226, 8),
+    (3255, 3256, 0),
+  ])
+    + with_entries(first, sampled(4, 8000, 0))
+    + big_endian([0, 8, 12, 8], 1)
+    + with_entries(second, sampled(2, 20_000, 4))
+    + big_endian([32, 52], 1)
+  stdout = with_entries(file, [
+    (3217, 3218, 6000),
+    (3221, 3222, 3),
+    (3225, 3226, 5),
+    (3255, 3256, 1),
+  ])
+    + with_entries(first, sampled(3, 6000, 8))
+    + floats([8.0, 11.0, 10.0])
+    + with_entries(second, sampled(3, 6000, 8))
+    + floats([36.0, 42.0, 48.0])
+
+  with_tool(() => {
+    expect run_binary("{to_segy} --from 8 --step 6 --to 21", input) == BinaryResult { stdout }
+    expect run_binary("{to_segy} --from 8 --step 6 --to 21", input[..6800])
+      == BinaryResult { stdout: stdout[..6800] }
+  })
+}
+
+test "SEG-Y output has only whole traces if the input is cut off or bad" with scenarios {
+  with_tool(() => {
+    good = file_header(5, 3)
+      + trace_header(numbered(1, 1) + sampled(3, 8000))
+      + floats([2.0, 3.0, 2.0])
+      + trace_header(numbered(1, 2) + sampled(3, 8000))
+    stdout = file_header(5, 2, [(3217, 3218, 6000), (3255, 3256, 1)])
+      + trace_header(numbered(1, 1) + sampled(2, 6000))
+      + floats([2.0, 2.75])
+
+    for (rest, reason) in [
+      (floats([8.0, 9.0]), "the input is cut off in the trace's samples"),
+      (floats([8.0, 9.0, F32.nan()]), "sample 3 is NaN, infinite or too large for a 32-bit float"),
+    ] {
+      expect run_binary("{to_segy} --step 6 --to 6", good + rest) == BinaryResult {
+        exit_code: 2,
+        stdout,
+        stderr: "time2depth: standard input: trace 2: {reason}\n",
+      }
+    }
+  })
+}
+
+test "depths that SEG-Y's headers can't describe are refused" with scenarios {
+  bad_step = "with --out segy, --step must be a whole number of millimeters, up to 32.767 m"
+  bad_from = "with --out segy, --from must be a whole number of meters, up to 32,767"
+  too_many =
+    "--out segy holds up to 32,767 depths, not 32,768, so use a larger --step or a smaller --to"
+  input = file_header(5, 2) + trace_header(sampled(2)) + floats([2.0, 3.0])
+
+  with_tool(() => {
+    for (depths, message) in [
+      ("--step 32.768 --to 100", bad_step),
+      ("--step 2.0004 --to 100", bad_step),
+      ("--step 1 --from 0.5 --to 100", bad_from),
+      ("--step 1 --from 7.9999 --to 100", bad_from),
+      ("--step 1 --from 32768 --to 32768", bad_from),
+      ("--step 1 --to 32767", too_many),
+    ] {
+      expect run_command("{to_segy} {depths} --boundaries tops.csv", input: input)
+        == refusal(message)
+      expect read_file("tops.csv") is none
+      expect run_command("{from_segy} {depths}", input: input).exit_code == 0
+    }
+
+    on_text = run_command("{convert} --out segy", input: ramp("a,0,0"))
+    expect on_text.exit_code == 2 and on_text.stderr.contains("--out segy needs --in segy")
+  })
+}
+
+test "SEG-Y's count, step and start may each be 32,767" with scenarios {
+  with_tool(() => {
+    input = file_header(5, 1) + trace_header() + floats([2.0])
+    stdout = file_header(5, 32_767, [(3217, 3218, 32_767), (3255, 3256, 1)])
+      + trace_header(sampled(32_767, 32_767, 32_767))
+      + big_endian([0x7fc0_0000], 4).repeat(32_767)
+    expect run_binary("{to_segy} --from 32767 --step 32.767 --to 1106420", input)
+      == BinaryResult { stdout }
   })
 }

@@ -235,6 +235,14 @@ fn refuse_to_overwrite(options: Options, out: cli.File) {
   }
 }
 
+fn refuse_to_mix(options: Options) {
+  if options.output_form is :segy
+      and options.boundaries is some(out)
+      and io.is_same_file("/dev/stdout", out.path()) {
+    fail mistake("--boundaries would mix its table into the SEG-Y on standard output")
+  }
+}
+
 // Returns how many warnings it gave.
 fn run(options: Options) -> Int {
   claim never uses Stdout except [convert_traces, io.save_or_print]
@@ -243,6 +251,7 @@ fn run(options: Options) -> Int {
   claim before convert_traces(model: used) { are_given(used.warnings) }
 
   axis = options.axis()
+  refuse_to_mix(options)
   model = read_survey(options)
   var from_segy = open_segy(options)
   warn_of(model.warnings)

@@ -1,10 +1,11 @@
 // These tests run the real main on a simulated machine.
+import random
 import server/scenarios {
   CommandResult, check_all_or_nothing, read_file, run_command, start_command, write_file,
 }
 import ./model { Bed, Field, Place, Shot, layer_count, mm }
 import ./segy_model {
-  big_endian, file_header, floats, numbered, placed, sampled, text_header, trace_header,
+  big_endian, file_header, floats, numbered, placed, sampled, samples_in, text_header, trace_header,
   with_entries,
 }
 
@@ -720,5 +721,71 @@ test "SEG-Y's count, step and start may each be 32,767" with scenarios {
       + big_endian([0x7fc0_0000], 4).repeat(32_767)
     expect run_binary("{to_segy} --from 32767 --step 32.767 --to 1106420", input)
       == BinaryResult { stdout }
+  })
+}
+
+fn noise(edit rng: random.Rng, size: Int) -> List<u8> {
+  List.filled_by(size, _ => u8(rng.below(256)))
+}
+
+// The samples in a line of text output, as SEG-Y has to hold them.
+fn as_segy_samples(line: Str) -> List<u8> {
+  line.split(',').list()[5..].flat_map(cell => {
+    if cell == "" { return big_endian([0x7fc0_0000], 4) }
+    floats([cell.to_f32() else panic("a cell is empty or a number")])
+  })
+}
+
+// Runs on text are compared with the slow model above, so this ties SEG-Y to it too.
+test "a survey gives the same samples, warnings and tops in each form, and keeps its headers" (
+  field: Field,
+  shots: List<Shot>,
+  step: QuarterMeters,
+  seed: u32,
+) with scenarios {
+  var rng = random.new(seed)
+  format = [1, 2, 3, 5, 8][rng.below(5)]
+  further = rng.below(3)
+  (step_mm, count) = (125 * step, 59_000 / (125 * step) + 1)
+
+  file =
+    with_entries(noise(edit rng, 3600 + 3200 * further), [(3501, 3501, 1), (3505, 3506, further)])
+  var text = "", input = with_entries(file, [(3225, 3226, format), (3255, 3256, 0)])
+  var headers = List<List<u8>>()
+  for i, shot in shots {
+    header = with_entries(
+      noise(edit rng, 240),
+      numbered(-4, i)
+        + placed(10 * shot.spot.x, 10 * shot.spot.y, -10)
+        + sampled(shot.strengths.size, 1000 * shot.step_ms, shot.start_ms)
+        + [(89, 90, 1), (215, 216, -1)],
+    )
+    text += shot.line("-4:{i}") + "\n"
+    input += header + samples_in(format, shot.strengths)
+    headers.push(header)
+  }
+
+  with_tool(() => {
+    write_file("grid.csv", field.ground.text())
+    write_file("wells.csv", field.wells_text())
+    command = "--grid grid.csv --wells wells.csv --radius {field.radius} --from 1 --step {step_mm}e-3 --to 60"
+    on_text = run_command("{command} --boundaries text.csv", input: text)
+    lines = on_text.stdout.lines()
+    expect lines.size == shots.size
+    expect run_command("{command} --in segy --boundaries in.csv", input: input) == on_text
+
+    var stdout = with_entries(file, [
+      (3217, 3218, step_mm),
+      (3221, 3222, count),
+      (3225, 3226, 5),
+      (3255, 3256, 1),
+    ])
+    for i, header in headers {
+      stdout += with_entries(header, sampled(count, step_mm, 1)) + as_segy_samples(lines[i])
+    }
+
+    expect run_binary("{command} --in segy --out segy --boundaries out.csv", input)
+      == BinaryResult { exit_code: on_text.exit_code, stdout, stderr: on_text.stderr }
+    for name in ["in.csv", "out.csv"] { expect read_file(name) == read_file("text.csv") }
   })
 }

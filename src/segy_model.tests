@@ -10,6 +10,24 @@ pub fn big_endian(values: [Int], width: Int) -> List<u8> {
 
 pub fn floats(values: [F32]) -> List<u8> { big_endian(values.map(value => Int(value.bits())), 4) }
 
+// Small whole numbers, as samples of the format that has this code.
+pub fn samples_in(format: Int, values: [i8]) -> List<u8> {
+  numbers = values.map(value => Int(value))
+  match format {
+    1 => big_endian(numbers.map(number => ibm_bits(number)), 4)
+    2 => big_endian(numbers, 4)
+    3 => big_endian(numbers, 2)
+    5 => floats(values.map(value => F32(value)))
+    8 => big_endian(numbers, 1)
+    else => panic("there's no such format")
+  }
+}
+
+// The number is written as a fraction of 256, which is 16 squared.
+fn ibm_bits(number: Int) -> Int {
+  (if number < 0 { 0xc200_0000 } else { 0x4200_0000 }) + number.abs() * 0x1_0000
+}
+
 pub fn with_entries(take header: List<u8>, entries: [Entry]) -> List<u8> {
   for (first, last, value) in entries {
     header[first - 1..last].copy_from(big_endian([value], last - first + 1))

@@ -44,3 +44,16 @@ echo >> in.csv
   > out.csv
 [ "$(tr -cd , < out.csv | wc -c)" -eq 10000004 ]
 [ "$(tail -c 18 out.csv)" = "1999999.8,2000000" ]
+
+# SEG-Y with 32,767 further headers, and 100 traces of 65,535 IBM floats that are 3 ms apart, to the
+# most depths that it can hold. The last five are below the recording.
+zeros() { head -c "$1" /dev/zero; }
+{
+  zeros 3216; printf '\013\270\0\0\377\377\0\0\0\001'
+  zeros 274; printf '\001\0\0\0\177\377'
+  zeros $((94 + 32767 * 3200 + 100 * (240 + 65535 * 4)))
+} > in.sgy
+printf 'x,y,layer,top_ms,speed\n0,0,rock,0,2000\n' > grid.csv
+"$PROGRAM" --grid grid.csv --in segy --out segy --from 65 --step 5.999 --to 196630 in.sgy > out.sgy
+[ "$(wc -c < out.sgy)" -eq $((3600 + 32767 * 3200 + 100 * (240 + 32767 * 4))) ]
+[ "$(tail -c 24 out.sgy | od -An -N8 -tx1 | tr -d ' ')" = 000000007fc00000 ]

@@ -8,7 +8,7 @@ import ./boundaries
 import ./grid { Grid }
 import ./input { Mistake, mistake }
 import ./resample { DepthAxis, max_depths }
-import ./segy { XyByte, XyBytes }
+import ./segy { TraceHeader, XyByte, XyBytes }
 import ./segy_input
 import ./segy_output
 import ./stack { Stack }
@@ -66,15 +66,7 @@ fn Options.axis(self) -> DepthAxis {
     )
   }
 
-  axis = DepthAxis { first, step, limit }
-  if @output_form is :segy {
-    // The axis has been rounded to 1 mm, so only the options' text can show a finer part.
-    if not input.is_whole_mm(@step) { fail mistake(segy_output.step_rule) }
-    if not input.is_whole_mm(@from) { fail mistake(segy_output.from_rule) }
-    segy_output.check_axis(axis)
-  }
-
-  axis
+  DepthAxis { first, step, limit }
 }
 
 fn read_survey(options: Options) -> Survey {
@@ -95,15 +87,41 @@ fn read_grid(file: cli.File) -> Grid {
 
 fn name_of(file: cli.FileOrDash?) -> Text { file?.file()?.text() else "standard input" }
 
+// A run on SEG-Y. `output_axis` is none if its traces are written as text.
+data SegyJob { reader: segy_input.Reader, output_axis: segy_output.Axis? }
+
 // Reads SEG-Y as far as its first trace. Returns none if the input is text.
-fn open_segy(options: Options) -> segy_input.Reader? {
+fn open_segy(options: Options, axis: DepthAxis) -> SegyJob? {
+  claim if succeeds { (result is none) == (options.input_form is :text) }
+  claim if succeeds {
+    (result?.output_axis is none) == (options.output_form is :text)
+  }
+
+  claim if succeeds and result?.output_axis is some(checked) { checked == axis }
+
   if options.input_form is :text { return none }
 
+  output_axis = check_segy_output(options, axis)
   xy_bytes = if options.xy_bytes is some(places) { read_xy_bytes(places) } else { XyBytes {} }
   stream = io.reader_or_stdin(options.traces?.path())
-  segy_input.Reader.open(stream, xy_bytes) catch Mistake(e) {
+  reader = segy_input.Reader.open(stream, xy_bytes) catch Mistake(e) {
     fail e.in_file(name_of(options.traces))
   }
+
+  SegyJob { reader, output_axis }
+}
+
+// Returns none if the output is text.
+fn check_segy_output(options: Options, axis: DepthAxis) -> segy_output.Axis? {
+  if options.output_form is :text { return none }
+  if options.boundaries is some(out) and io.is_same_file("/dev/stdout", out.path()) {
+    fail mistake("--boundaries would mix its table into the SEG-Y on standard output")
+  }
+
+  // The axis has been rounded to 1 mm, so only the options' text can show a finer part.
+  if not input.is_whole_mm(options.step) { fail mistake(segy_output.step_rule) }
+  if not input.is_whole_mm(options.from) { fail mistake(segy_output.from_rule) }
+  segy_output.check_axis(axis)
 }
 
 fn read_xy_bytes(text: Str) -> XyBytes {
@@ -113,17 +131,17 @@ fn read_xy_bytes(text: Str) -> XyBytes {
 }
 
 // What a trace was read from.
-type Origin = line | line_without_feed | segy(header: List<u8>)
+type Origin = line | line_without_feed | segy(TraceHeader)
 
 // Holds only one trace at a time, so a survey can be larger than memory.
 fn each_trace(
   file: cli.FileOrDash?,
-  edit from_segy: segy_input.Reader?,
+  edit segy_job: SegyJob?,
   handle: fn(Trace, Origin) fails io.Error,
 ) {
   {
-    if edit from_segy is some(reader) {
-      while reader.read_trace() is some((trace, header)) { handle(trace, :segy(header)) }
+    if edit segy_job is some(job) {
+      while job.reader.read_trace() is some((trace, header)) { handle(trace, :segy(header)) }
     } else {
       each_text_trace(file, handle)
     }
@@ -160,39 +178,74 @@ fn read_line(edit reader: io.Reader) -> (List<u8>, Bool)? {
 // Prints each trace in depth, and passes it to `note` with its layers. Returns how many warnings
 // it gave.
 fn convert_traces(
-  options: Options,
-  edit from_segy: segy_input.Reader?,
+  file: cli.FileOrDash?,
+  edit segy_job: SegyJob?,
   model: Survey,
   axis: DepthAxis,
   note: fn(Trace, Grid, Stack) fails io.Error,
 ) -> Size {
+  spec reads_segy = (old segy_job) is not none
+  spec writes_segy = (old segy_job)?.output_axis is not none
+
   // Each line that's printed is for the trace that was just read, through the layers under it.
   claim before Stdout.write(line) {
-    last traces.read(_) returned trace
-      and traces.is_in_depth(line, trace, model.stack_at(trace.position), axis)
+    if not reads_segy {
+      last traces.read(_) returned trace
+        and traces.is_in_depth(line, trace, model.stack_at(trace.position), axis)
+    } else if not writes_segy {
+      last segy.Layout.read_trace returned trace
+        and traces.is_in_depth(line, trace, model.stack_at(trace.position), axis)
+    }
+  } except [note]
+
+  // So is each trace of SEG-Y, and only the file's headers come before them.
+  claim before Stdout.write(bytes) {
+    if old segy_job is some(job) and job.output_axis is some(depths) {
+      if Stdout.write.calls.size == 0 {
+        segy_output.are_headers_for(bytes, job.reader.headers, depths)
+      } else {
+        last segy.Layout.read_trace(_, header, _, _) returned trace
+          and segy_output.is_in_depth(
+            bytes,
+            header,
+            trace.recording,
+            model.stack_at(trace.position),
+            depths,
+          )
+      }
+    }
   } except [note]
 
   // No trace is skipped, or printed twice.
   claim before traces.read(_) { Stdout.write.calls.size == traces.read.calls.size } except [note]
-  claim if succeeds { Stdout.write.calls.size == traces.read.calls.size } except [note]
+  claim if succeeds and not reads_segy {
+    Stdout.write.calls.size == traces.read.calls.size
+  } except [note]
+
+  claim before segy.Layout.read_trace(_, _, _, _) { is_all_segy_printed(writes_segy) } except [note]
+  claim if succeeds and reads_segy { is_all_segy_printed(writes_segy) } except [note]
+
+  // A run on SEG-Y only finishes if the input ends between traces.
+  claim if succeeds and reads_segy { last segy_input.Reader.read_trace returned none } except [note]
 
   // Even if the run fails, the tally's warnings are given after the last trace that was printed.
   claim after Stdout.write(_) returned _ {
     any Tally.lines(_) returned lines { are_given(lines) }
   } except [note]
 
+  segy_axis = segy_job?.output_axis
   var tally = Tally.new("trace", model.grid)
   io.with_stdout(print => {
-    if options.output_form is :segy and from_segy is some(reader) {
-      print(segy_output.file_headers(reader.headers, axis))
+    if segy_axis is some(depths) and segy_job is some(job) {
+      print(segy_output.file_headers(job.reader.headers, depths))
     }
 
-    each_trace(options.traces, edit from_segy, (trace, origin) => {
+    each_trace(file, edit segy_job, (trace, origin) => {
       tally.inspect(trace.position, trace.id)
       if origin is :line_without_feed { tally.note_cut_off(trace.id) }
       stack = model.stack_at(trace.position)
-      (bytes, is_coarse) = if options.output_form is :segy and origin is :segy(header) {
-        segy_output.in_depth(header, trace.recording, stack, axis)
+      (bytes, is_coarse) = if segy_axis is some(depths) and origin is :segy(header) {
+        segy_output.in_depth(header, trace.recording, stack, depths)
       } else {
         (line, is_line_coarse) = trace.in_depth(stack, axis)
         (line.into_bytes(), is_line_coarse)
@@ -210,6 +263,12 @@ fn convert_traces(
   lines = tally.lines()
   warn_of(lines)
   lines.size
+}
+
+// Whether there has been one write for each SEG-Y trace that was read, and one for any file
+// headers.
+spec fn is_all_segy_printed(has_headers: Bool) -> Bool {
+  Stdout.write.calls.size == segy.Layout.read_trace.calls.size + if has_headers { 1 } else { 0 }
 }
 
 spec fn are_given(lines: [Text]) -> Bool {
@@ -235,14 +294,6 @@ fn refuse_to_overwrite(options: Options, out: cli.File) {
   }
 }
 
-fn refuse_to_mix(options: Options) {
-  if options.output_form is :segy
-      and options.boundaries is some(out)
-      and io.is_same_file("/dev/stdout", out.path()) {
-    fail mistake("--boundaries would mix its table into the SEG-Y on standard output")
-  }
-}
-
 // Returns how many warnings it gave.
 fn run(options: Options) -> Int {
   claim never uses Stdout except [convert_traces, io.save_or_print]
@@ -251,9 +302,8 @@ fn run(options: Options) -> Int {
   claim before convert_traces(model: used) { are_given(used.warnings) }
 
   axis = options.axis()
-  refuse_to_mix(options)
   model = read_survey(options)
-  var from_segy = open_segy(options)
+  var segy_job = open_segy(options, axis)
   warn_of(model.warnings)
 
   var about_traces: Size = 0
@@ -262,15 +312,15 @@ fn run(options: Options) -> Int {
     io.save_or_print(out.path(), add => {
       add(boundaries.header)
       about_traces = convert_traces(
-        options,
-        edit from_segy,
+        options.traces,
+        edit segy_job,
         model,
         axis,
         (trace, layers, stack) => { add(boundaries.rows(trace, layers, stack)) },
       )
     })
   } else {
-    about_traces = convert_traces(options, edit from_segy, model, axis, (_, _, _) => {})
+    about_traces = convert_traces(options.traces, edit segy_job, model, axis, (_, _, _) => {})
   }
 
   model.warnings.size + about_traces

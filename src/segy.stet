@@ -9,6 +9,8 @@ pub const file_header_size = 3600
 pub const further_header_size = 3200
 pub const trace_header_size = 240
 
+pub type TraceHeader = List<u8> where it.size == trace_header_size
+
 // Where the fields of the file's header begin.
 pub const file_step_at = 3217
 pub const file_count_at = 3221
@@ -71,24 +73,18 @@ pub fn read_layout(header: [u8], xy_bytes: XyBytes) -> Layout {
 }
 
 // How many bytes of samples follow this header of a trace.
-pub fn Layout.samples_size(self, header: [u8]) -> Size {
-  require header.size == trace_header_size
-
+pub fn Layout.samples_size(self, header: TraceHeader) -> Size {
   Int(own_or(header, count_at, @count)) * @format.width
 }
 
 // `number` is the trace's place in the file, from 1.
-pub fn Layout.read_trace(self, header: [u8], body: [u8], number: Int) -> Trace {
-  require header.size == trace_header_size
-
+pub fn Layout.read_trace(self, header: TraceHeader, body: [u8], number: Int) -> Trace {
   (in_line, crossline) = (signed32(header, inline_at), signed32(header, crossline_at))
   id = if in_line == 0 and crossline == 0 { "{number}" } else { "{in_line}:{crossline}" }
   Trace.new(id, @read_position(header), @read_recording(header, body))
 }
 
-fn Layout.read_position(self, header: [u8]) -> Position {
-  require header.size == trace_header_size
-
+fn Layout.read_position(self, header: TraceHeader) -> Position {
   if signed16(header, xy_unit_at) is 2..=4 {
     fail mistake("the position must be in meters, not angles")
   }
@@ -109,9 +105,7 @@ fn coordinate(name: Str, stored: i32, scalar: i16) -> Coordinate {
     else fail mistake("{name} must be within 1,000,000,000 m of 0, not {meters}")
 }
 
-fn Layout.read_recording(self, header: [u8], body: [u8]) -> Recording {
-  require header.size == trace_header_size
-
+fn Layout.read_recording(self, header: TraceHeader, body: [u8]) -> Recording {
   time_scalar = signed16(header, time_scalar_at)
   if @is_revision_1 and not (-1 <= time_scalar <= 1) {
     fail mistake("the time scalar must be 0, 1 or -1, not {time_scalar}")

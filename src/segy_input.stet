@@ -1,7 +1,9 @@
 // Takes SEG-Y from a file or a pipe, one trace at a time.
 import io
 import ./input { Mistake, mistake }
-import ./segy { Layout, XyBytes, file_header_size, further_header_size, trace_header_size }
+import ./segy {
+  Layout, TraceHeader, XyBytes, file_header_size, further_header_size, trace_header_size,
+}
 import ./traces { Trace }
 
 // `headers` is all that comes before the first trace.
@@ -23,7 +25,12 @@ pub fn Reader.open(take stream: io.Reader, xy_bytes: XyBytes) -> Reader {
 }
 
 // Returns the next trace with its header's bytes, or none if the input ends between traces.
-pub fn Reader.read_trace(edit self) -> (Trace, List<u8>)? {
+pub fn Reader.read_trace(edit self) -> (Trace, TraceHeader)? {
+  claim if succeeds and result is none { last io.Reader.fill returned 0 }
+  claim if succeeds and result is some((_, header)) {
+    @stream.position() == (old @stream).position() + 240 + @layout.samples_size(header)
+  }
+
   if @stream.fill(1) == 0 { return none }
 
   @trace_count += 1
@@ -37,6 +44,10 @@ pub fn Reader.read_trace(edit self) -> (Trace, List<u8>)? {
 }
 
 fn read_exactly(edit stream: io.Reader, size: Size, part: Str) -> List<u8> {
+  claim if succeeds {
+    result.size == size and stream.position() == (old stream).position() + size
+  }
+
   if stream.fill(size) < size { fail mistake("the input is cut off in {part}") }
 
   bytes = copy stream.buffered()[..size]

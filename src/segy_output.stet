@@ -1,8 +1,8 @@
 // Writes SEG-Y in depth, under the input's own headers.
 import ./input { mistake }
-import ./resample { DepthAxis, Recording }
+import ./resample { DepthAxis, Recording, is_recorded }
 import ./samples { Format }
-import ./segy { file_header_size, trace_header_size }
+import ./segy { TraceHeader, file_header_size }
 import ./stack { Stack }
 import ./units { depth_per_mm }
 
@@ -18,8 +18,10 @@ pub const step_rule =
 
 pub const from_rule = "with --out segy, --from must be a whole number of meters, up to 32,767"
 
+pub type Axis = DepthAxis where can_describe(it)
+
 // Whether the headers can say exactly what these depths are.
-pub spec fn can_describe(axis: DepthAxis) -> Bool {
+fn can_describe(axis: DepthAxis) -> Bool {
   axis.step % depth_per_mm == 0
     and axis.step <= 32_767 * depth_per_mm
     and axis.first % (1000 * depth_per_mm) == 0
@@ -27,7 +29,7 @@ pub spec fn can_describe(axis: DepthAxis) -> Bool {
     and axis.count() <= 32_767
 }
 
-pub fn check_axis(axis: DepthAxis) {
+pub fn check_axis(axis: DepthAxis) -> Axis {
   claim succeeds == can_describe(axis)
 
   if axis.step % depth_per_mm != 0 or axis.step / depth_per_mm > max_field {
@@ -44,11 +46,31 @@ pub fn check_axis(axis: DepthAxis) {
         + "so use a larger --step or a smaller --to"
     )
   }
+
+  axis
+}
+
+// Whether the two bytes that begin at `at`, counting from 1, hold this number.
+spec fn holds(bytes: [u8], at: Int, value: Int) -> Bool {
+  1 <= at < bytes.size and 256 * Int(bytes[at - 1]) + bytes[at] == value
+}
+
+// What has to be true of the bytes that are written in place of the input's file headers.
+pub spec fn are_headers_for(bytes: [u8], headers: [u8], axis: DepthAxis) -> Bool {
+  bytes.size == headers.size
+    and holds(bytes, 3217, axis.step / depth_per_mm)
+    and holds(bytes, 3221, axis.count())
+    and holds(bytes, 3225, 5)
+    and holds(bytes, 3255, 1)
+    and every i in 0..headers.size {
+      bytes[i] == headers[i] or i + 1 is 3217 | 3218 | 3221 | 3222 | 3225 | 3226 | 3255 | 3256
+    }
 }
 
 // `headers` is all that comes before the input's first trace.
-pub fn file_headers(headers: [u8], axis: DepthAxis) -> List<u8> {
-  proved require headers.size >= file_header_size and can_describe(axis)
+pub fn file_headers(headers: [u8], axis: Axis) -> List<u8> {
+  require headers.size >= file_header_size
+  claim are_headers_for(result, headers, axis)
 
   var bytes = copy headers
   set_field(edit bytes, segy.file_step_at, axis.step / depth_per_mm)
@@ -58,22 +80,51 @@ pub fn file_headers(headers: [u8], axis: DepthAxis) -> List<u8> {
   bytes
 }
 
-// Returns the bytes for this trace, stretched through the stack, and whether the axis is too coarse
-// for it.
-pub fn in_depth(
+spec fn starts_with_header(bytes: [u8], header: [u8], axis: DepthAxis) -> Bool {
+  bytes.size >= header.size
+    and holds(bytes, 109, axis.first / (1000 * depth_per_mm))
+    and holds(bytes, 115, axis.count())
+    and holds(bytes, 117, axis.step / depth_per_mm)
+    and every i in 0..header.size { bytes[i] == header[i] or i + 1 is 109 | 110 | 115..=118 }
+}
+
+// What has to be true of the bytes that are written for a trace. They keep its header, and have a
+// sample for each depth of the axis, which is NaN if the recording doesn't cover it.
+pub spec fn is_in_depth(
+  bytes: [u8],
   header: [u8],
   recording: Recording,
   stack: Stack,
   axis: DepthAxis,
+) -> Bool {
+  bytes.size == 240 + 4 * axis.count()
+    and starts_with_header(bytes, header, axis)
+    and every i in 0..axis.count() {
+      is_recorded(recording, stack, axis.first + i * axis.step)
+        or bytes.be32(240 + 4 * i) == 0x7fc0_0000
+    }
+}
+
+// Returns the bytes for this trace, stretched through the stack, and whether the axis is too coarse
+// for it.
+pub fn in_depth(
+  header: TraceHeader,
+  recording: Recording,
+  stack: Stack,
+  axis: Axis,
 ) -> (List<u8>, Bool) {
-  proved require header.size == trace_header_size and can_describe(axis)
+  claim is_in_depth(result.0, header, recording, stack, axis)
+  claim result.1 == resample.has_gap(recording, stack, axis, axis.count())
 
   resampled = resample.resample(recording, stack, axis)
   (depth_trace(header, axis, resampled.samples), resampled.is_coarse)
 }
 
-fn depth_trace(header: [u8], axis: DepthAxis, strengths: [F32?]) -> List<u8> {
-  proved require header.size == trace_header_size and can_describe(axis)
+fn depth_trace(header: TraceHeader, axis: Axis, strengths: [F32?]) -> List<u8> {
+  claim result.size == 240 + 4 * strengths.size and starts_with_header(result, header, axis)
+  claim every i, strength in strengths {
+    result.be32(240 + 4 * i) == (strength?.bits() else 0x7fc0_0000)
+  }
 
   var bytes = copy header
   set_field(edit bytes, segy.start_at, axis.first / depth_per_meter)

@@ -65,7 +65,8 @@
 - SEG-Y's file headers, with any further ones, are read and judged before anything is printed, even
   the grid's warnings. Empty SEG-Y input is cut off. So is a trace that's both bad and incomplete.
 - A SEG-Y position is rounded to 1 mm just as the same number is in text. A sample that's too small
-  for a 32-bit float becomes 0, and keeps its sign.
+  for a 32-bit float becomes 0. SEG-Y output can have a -0, which text prints as 0.
+- `--xy-bytes` may overlap other fields, even those that SEG-Y output rewrites.
 - With `--out segy`, `--step` and `--from` are judged as they were written, and not once they're
   rounded to 1 mm. So `--step 2.0004` is refused.
 - With `--out segy`, `--boundaries` is refused if it's the same file, pipe or device as standard

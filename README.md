@@ -24,7 +24,7 @@ incomplete, such as 141 if its reader went away, or 102 if memory ran out.
 Positions and depths are in meters, speeds in m/s, and times are round trips in ms. Depth 0 is the
 level of time 0, so measure the wells' depths straight down from there.
 
-**Traces** have one line each, with no heading or quoting: `id,x,y,start,step`, and then the
+**Traces** in text have one line each, with no heading or quoting: `id,x,y,start,step`, and then the
 samples. The output has the same form, with `id,x,y` untouched, and `start` and `step` in meters. A
 depth that the recording doesn't cover is an empty cell. Samples are read off the straight line
 between their neighbors, with no filtering, so choose a `--step` no larger than the slowest layer's
@@ -51,6 +51,72 @@ through that top, and `crosses` names the layer whose top it crosses above in th
 NOTES.md has the finer rules. One core converts about 17,000 traces of 1,000 samples a second.
 Memory doesn't grow with the number of traces, and takes 15 to 20 bytes for each sample of one.
 
+## SEG-Y
+`--in` and `--out` are each `text`, the default, or `segy`. `--out segy` needs `--in segy`. The
+grid, wells, limits, warnings and `--boundaries` work as they do for text, but no line break is
+needed. The example's traces.sgy has the same three traces as above. In that folder,
+
+    ../tmp/time2depth --grid grid.csv --wells wells.csv --radius 400 --step 25 --to 125 \
+      --in segy traces.sgy
+
+prints
+
+    1:1,0,0,0,25,0,0.6666666,0.2,0,,
+    1:2,500,0,0,25,0,0.5,0.40625,0.022727275,0,
+    1:3,1000,0,0,25,0,0.7647059,0.1764706,-0.4117647,-1,-0.1666667
+
+and
+
+    ../tmp/time2depth --grid grid.csv --wells wells.csv --radius 400 --step 25 --to 125 \
+      --in segy --out segy traces.sgy > ../tmp/depths.sgy
+    od -An -tx1 -j3840 -N24 ../tmp/depths.sgy
+
+shows the first trace's six samples, of which the last two are empty:
+
+     00 00 00 00 3f 2a aa aa 3e 4c cc cd 00 00 00 00
+     7f c0 00 00 7f c0 00 00
+
+Numbers are big-endian, and bytes count from 1. A refusal exits with 2 and gives the reason, before
+anything is printed or saved.
+
+**The file** has 3,600 header bytes, and then any further headers. Each trace has 240 header bytes,
+and then its samples, which are rounded to the nearest 32-bit float.
+
+| File's bytes | Meaning |
+|-|-|
+| 3217–3218, 3221–3222 | The step and the sample count, for a trace whose own is 0. |
+| 3225–3226 | The format: 1 (IBM float), 2, 3 or 8 (signed integers of 4, 2 or 1 bytes), or 5 (IEEE float). Others are refused. |
+| 3255–3256 | The unit of length. 2, for feet, is refused. |
+| 3501 | The revision. One above 1 is refused. |
+| 3505–3506 | In revision 1, the count of further headers of 3,200 bytes. A negative count is refused. |
+
+| Trace's bytes | Meaning |
+|-|-|
+| 71–72 | A scalar, which multiplies x and y if positive, and divides them by its size if negative. |
+| 89–90 | The position's unit. 2, 3 and 4 are angles, which make the trace bad. |
+| 109–110 | The start in ms, signed. |
+| 115–116, 117–118 | The sample count, and the step in microseconds, both unsigned. |
+| 181–184, 185–188 | x and y, signed. `--xy-bytes 73,77` names other places, from 1 to 237. |
+| 189–192, 193–196 | The inline and crossline, signed, which give an id such as `12:34`. If both are 0, the id is the trace's number in the file, from 1. |
+| 215–216 | In revision 1, a time scalar. Any but 0, 1 or -1 makes the trace bad. |
+
+A trace is also bad if it has no samples, breaks the limits in NOTES.md, or has a sample that's NaN,
+infinite or too large. It stops the run, and the message gives its number. Input that ends inside a
+header or a trace is an error that says "cut off". Either way, earlier traces stay written. A cut
+that falls between traces can't be seen.
+
+**SEG-Y output** copies every header, except that:
+- The format becomes 5, and the unit of length 1, for meters.
+- The file's and each trace's sample count become the number of depths, and their steps become
+  `--step` in millimeters.
+- Each trace's start becomes `--from` in meters.
+
+A request is refused unless that count, step and start are whole numbers up to 32,767. So is a
+`--boundaries` that would mix its table into the output. An empty depth is the NaN 7F C0 00 00.
+
+From SEG-Y to SEG-Y, one core converts about 60,000 traces of 1,000 samples a second. The file's
+headers are held in memory, which takes about 200 MB at the greatest count of further headers.
+
 ## What's proved
 The proofs are about the numbers once they've been read. Reading them is only tested.
 
@@ -58,11 +124,19 @@ The proofs are about the numbers once they've been read. Reading them is only te
   build. That each printed sample is taken from the echo at its depth is only tested.
 - **An echo's depth** is exactly the sum of its time in each layer times that layer's speed, halved,
   so a layer with no thickness adds nothing. Going from depth to time is right to the nanosecond.
-- **The printed line.** A run that finishes prints one line for each trace that it has read. That
-  line begins with the first three cells of the trace's own, unchanged, and has a cell for each
-  depth that was asked for. A cell is empty exactly when its depth is outside the recording, in the
-  layers under that trace. The numbers in the cells are only tested, and so is splitting the input
-  into lines.
+- **The printed line.** With text output, a run that finishes prints one line for each trace that it
+  has read. That line has a cell for each depth that was asked for, and if the trace was text, begins
+  with its first three cells, unchanged. A cell is empty exactly when its depth is outside the
+  recording, in the layers under that trace. The numbers in the cells are only tested, and so is
+  splitting the input into lines.
+- **SEG-Y output** is the file's headers and then only whole traces, with a sample for each depth,
+  even if bad input stops the run. A run that finishes writes each trace that it has read, once. The
+  headers have the values given above, and every other byte is the input's. A depth outside the
+  recording is that NaN. That no other depth is, and that the values are the same as in text, are
+  only tested.
+- **SEG-Y that's cut off.** Each trace that's converted has taken its whole header and samples from
+  the input, and a run only finishes if no byte follows the last one. Working out the size of the
+  samples, cuts in the file's headers, the message and the exit code are only tested.
 - **Lost echoes.** A trace is judged too coarse exactly when two neighboring depths that both get a
   value are at least two time steps apart. In any other trace, an echo from between two such depths
   is less than one time step from one of them. That it then counts toward that value, and that each
@@ -101,10 +175,15 @@ Other whole runs check that:
 - Each sample between two filled depths changes the output, or else there's a warning.
 - Input that stops at any byte of a small survey gets the warning or an error, unless only blanks
   follow its last line feed.
+- A generated survey gives the same values, empty depths, warnings and tops as text and as SEG-Y, in
+  each sample format.
+- SEG-Y that stops at any byte of two traces, or at the edges of the file's headers, exits with 2
+  unless it stops between traces.
 
 Examples and damaged input cover:
 - Reading the options and the files, and the messages for their mistakes.
 - That `--boundaries` is saved whole or not at all, and never over an input or a redirected stream.
+- That `--boundaries` never shares a file or a pipe with SEG-Y output.
 
 ## What's checked as it runs
 The ranges of all numbers are checked as they're read. With more than a million wells, each adjusted

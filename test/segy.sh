@@ -1,5 +1,5 @@
 #!/bin/sh
-# Runs the built program on the SEG-Y example, with real pipes and redirections.
+# Runs the built program on README.md's SEG-Y example, and with real pipes and redirections.
 set -eu
 cp "$(dirname "$0")"/../example/* .
 
@@ -16,6 +16,8 @@ convert traces.sgy > out
 diff expected out
 convert --out segy traces.sgy > depths.sgy
 [ "$(wc -c < depths.sgy)" -eq 4392 ]
+[ "$(od -An -tx1 -j3840 -N24 depths.sgy | tr -d ' \n')" \
+  = 000000003f2aaaaa3e4ccccd000000007fc000007fc00000 ]
 
 # A trace comes out before the next one goes in, and a pipe that stops inside that one is cut off.
 mkfifo to_tool from_tool

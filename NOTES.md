@@ -1,11 +1,18 @@
 # Notes
 
+## Open question
+- What should become of a recorded value that equals `--empty`'s number, as silence does with
+  `--empty 0`? The ticket doesn't say. Left alone, it would load as "no data", which breaks rule 4.
+  So it's moved by the tiny amount that README.md gives, with no warning. Would you rather have a
+  warning, or let such a value pass for empty?
+
 ## Rules that must always hold
 1. A later echo always maps to a greater depth, whatever the grid and the wells say.
 2. An echo's depth is half the way that sound travels in that time, at each layer's own speed. A
    layer that has thinned to nothing adds nothing.
 3. Every output trace has the same number of samples, and keeps its identifying header.
-4. A depth that the recording doesn't cover is empty, and no other depth is.
+4. A depth that the recording doesn't cover is empty, and no other depth is. With `--empty`, a depth
+   is empty if it holds that number.
 5. Layer tops that cross each other are never passed over in silence.
 6. At a well, each top comes out at the well's depth, or else I'm told that it couldn't. A well
    changes nothing outside its radius.
@@ -17,6 +24,7 @@
    bad input stops the run.
 10. A trace gets the same values and the same empty depths, whichever form it's read or written in.
 11. SEG-Y input that ends inside a header or a trace always exits with 2.
+12. With `--empty`, no sample in the output is a NaN or a blank cell.
 
 ## Other rules
 - The grid's tops are in echo time, and a layer reaches from its own top to the next layer's.
@@ -71,3 +79,5 @@
   rounded to 1 mm. So `--step 2.0004` is refused.
 - With `--out segy`, `--boundaries` is refused if it's the same file, pipe or device as standard
   output, even /dev/null. Another program that joins the two later can't be seen.
+- An `--empty` that's too small for a 32-bit float is 0, whatever its sign. The number means nothing
+  in the input, where a sample that equals it is an echo like any other.

@@ -5,6 +5,7 @@ import cli
 import io
 import system
 import ./boundaries
+import ./empty { Marker }
 import ./grid { Grid }
 import ./input { Mistake, mistake }
 import ./resample { DepthAxis, max_depths }
@@ -35,6 +36,7 @@ data Options {
   input_form: Form = :text,   // the form that the traces are read in
   output_form: Form = :text,  // the form that they're written in
   xy_bytes: Text?,            // where x and y begin in a SEG-Y trace's header, if not at 181,185
+  empty: Text?,               // what to write for an empty depth, in place of a blank cell or a NaN
 }
   where (wells is none) == (radius is none), "--wells and --radius go together",
     xy_bytes is none or input_form is :segy, "--xy-bytes needs --in segy",
@@ -49,6 +51,7 @@ Options is cli.Cli {
   input_form as "--in"
   output_form as "--out"
   xy_bytes as "--xy-bytes X,Y"
+  empty as "--empty NUMBER"
 }
 
 fn Options.axis(self) -> DepthAxis {
@@ -68,6 +71,8 @@ fn Options.axis(self) -> DepthAxis {
 
   DepthAxis { first, step, limit }
 }
+
+fn Options.marker(self) -> Marker? { empty.read_marker(try @empty) }
 
 fn read_survey(options: Options) -> Survey {
   layers = read_grid(options.grid)
@@ -182,6 +187,7 @@ fn convert_traces(
   edit segy_job: SegyJob?,
   model: Survey,
   axis: DepthAxis,
+  marker: Marker?,
   note: fn(Trace, Grid, Stack) fails io.Error,
 ) -> Size {
   spec reads_segy = (old segy_job) is not none
@@ -191,10 +197,10 @@ fn convert_traces(
   claim before Stdout.write(line) {
     if not reads_segy {
       last traces.read(_) returned trace
-        and traces.is_in_depth(line, trace, model.stack_at(trace.position), axis)
+        and traces.is_in_depth(line, trace, model.stack_at(trace.position), axis, marker)
     } else if not writes_segy {
       last segy.Layout.read_trace returned trace
-        and traces.is_in_depth(line, trace, model.stack_at(trace.position), axis)
+        and traces.is_in_depth(line, trace, model.stack_at(trace.position), axis, marker)
     }
   } except [note]
 
@@ -211,6 +217,7 @@ fn convert_traces(
             trace.recording,
             model.stack_at(trace.position),
             depths,
+            marker,
           )
       }
     }
@@ -245,9 +252,9 @@ fn convert_traces(
       if origin is :line_without_feed { tally.note_cut_off(trace.id) }
       stack = model.stack_at(trace.position)
       (bytes, is_coarse) = if segy_axis is some(depths) and origin is :segy(header) {
-        segy_output.in_depth(header, trace.recording, stack, depths)
+        segy_output.in_depth(header, trace.recording, stack, depths, marker)
       } else {
-        (line, is_line_coarse) = trace.in_depth(stack, axis)
+        (line, is_line_coarse) = trace.in_depth(stack, axis, marker)
         (line.into_bytes(), is_line_coarse)
       }
 
@@ -302,6 +309,7 @@ fn run(options: Options) -> Int {
   claim before convert_traces(model: used) { are_given(used.warnings) }
 
   axis = options.axis()
+  marker = options.marker()
   model = read_survey(options)
   var segy_job = open_segy(options, axis)
   warn_of(model.warnings)
@@ -316,11 +324,13 @@ fn run(options: Options) -> Int {
         edit segy_job,
         model,
         axis,
+        marker,
         (trace, layers, stack) => { add(boundaries.rows(trace, layers, stack)) },
       )
     })
   } else {
-    about_traces = convert_traces(options.traces, edit segy_job, model, axis, (_, _, _) => {})
+    about_traces =
+      convert_traces(options.traces, edit segy_job, model, axis, marker, (_, _, _) => {})
   }
 
   model.warnings.size + about_traces

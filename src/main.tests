@@ -789,3 +789,73 @@ test "a survey gives the same samples, warnings and tops in each form, and keeps
     for name in ["in.csv", "out.csv"] { expect read_file(name) == read_file("text.csv") }
   })
 }
+
+test "--empty fills the depths above, below and wholly outside a recording" with scenarios {
+  with_tool(() => {
+    write_file(
+      "grid.csv",
+      """
+        x,y,layer,top_ms,speed
+        0,0,clay,0,2000
+        0,0,chalk,8,4000
+        100,0,clay,0,2000
+        100,0,chalk,0,4000
+        """,
+    )
+
+    for (arguments, input, stdout) in [
+      (
+        "--grid grid.csv --from 0 --step 4 --to 20 --empty -999.25",
+        "west,0,0,4,4,1,0,-2\neast,100,0,0,4,4,2\n",
+        "west,0,0,0,4,-999.25,1,0,-1,-2,-999.25\neast,100,0,0,4,4,3,2,-999.25,-999.25,-999.25\n",
+      ),
+      (
+        "--grid flat.csv --from 4 --step 4 --to 12 --empty -9.999e3",
+        "late,0,0,100,4,1,2\nfull,0,0,0,4,1,2,3,4\n",
+        "late,0,0,4,4,-9999,-9999,-9999\nfull,0,0,4,4,2,3,4\n",
+      ),
+      (
+        "--grid flat.csv --from 0 --step 2 --to 10 --empty -0",
+        "a,0,0,4,4,1,3\n",
+        "a,0,0,0,2,0,0,1,2,3,0\n",
+      ),
+    ] {
+      expect run_command(arguments, input: input) == CommandResult { stdout }
+    }
+  })
+}
+
+test "--empty fills the empty depths of SEG-Y, in either form of output" with scenarios {
+  command = "{from_segy} --step 2.048 --to 5 --empty 9999"
+  input = file_header(3, 2, [(3217, 3218, 2048)])
+    + trace_header(numbered(12, 34) + sampled(3, 1024, 1))
+    + big_endian([2, 2, 2], 2)
+    + trace_header(numbered(12, 35) + sampled(2))
+    + big_endian([3, 8], 2)
+  stdout = file_header(5, 3, [(3217, 3218, 2048), (3255, 3256, 1)])
+    + trace_header(numbered(12, 34) + sampled(3, 2048))
+    + floats([9999.0, 2.0, 9999.0])
+    + trace_header(numbered(12, 35) + sampled(3, 2048))
+    + floats([3.0, 8.0, 9999.0])
+
+  with_tool(() => {
+    expect run_binary("{command} --out segy", input) == BinaryResult { stdout }
+    expect run_command(command, input: input)
+      == CommandResult { stdout: "12:34,0,0,0,2.048,9999,2,9999\n12:35,0,0,0,2.048,3,8,9999\n" }
+  })
+}
+
+test "a bad --empty is refused before anything is printed or saved" with scenarios {
+  number = each("none", "", "1,5", "nan", "inf", "-inf", "1e39", "-3.4028236e38")
+  (forms, input) = each(
+    ("", ramp("a,0,0").into_bytes()),
+    ("--in segy --out segy", file_header(5, 1) + trace_header() + floats([2.0])),
+  )
+
+  with_tool(() => {
+    write_file("wedge.csv", wedge.replace("0,0,shale,8,", "0,0,shale,0,"))
+    expect run_command("{convert} --boundaries tops.csv --empty={number} {forms}", input: input)
+      == refusal("--empty must be a number that fits a 32-bit float, not \"{number}\"")
+    expect read_file("tops.csv") is none
+  })
+}

@@ -1,4 +1,5 @@
 // Writes SEG-Y in depth, under the input's own headers.
+import ./empty { Marker }
 import ./input { mistake }
 import ./resample { DepthAxis, Recording, is_recorded }
 import ./samples { Format }
@@ -89,19 +90,21 @@ spec fn starts_with_header(bytes: [u8], header: [u8], axis: DepthAxis) -> Bool {
 }
 
 // What has to be true of the bytes that are written for a trace. They keep its header, and have a
-// sample for each depth of the axis, which is NaN if the recording doesn't cover it.
+// sample for each depth of the axis, which is the marker, or else NaN, if the recording doesn't
+// cover it.
 pub spec fn is_in_depth(
   bytes: [u8],
   header: [u8],
   recording: Recording,
   stack: Stack,
   axis: DepthAxis,
+  marker: Marker?,
 ) -> Bool {
   bytes.size == 240 + 4 * axis.count()
     and starts_with_header(bytes, header, axis)
     and every i in 0..axis.count() {
       is_recorded(recording, stack, axis.first + i * axis.step)
-        or bytes.be32(240 + 4 * i) == 0x7fc0_0000
+        or bytes.be32(240 + 4 * i) == (marker?.bits() else 0x7fc0_0000)
     }
 }
 
@@ -112,11 +115,13 @@ pub fn in_depth(
   recording: Recording,
   stack: Stack,
   axis: Axis,
+  marker: Marker?,
 ) -> (List<u8>, Bool) {
-  claim is_in_depth(result.0, header, recording, stack, axis)
+  claim is_in_depth(result.0, header, recording, stack, axis, marker)
   claim result.1 == resample.has_gap(recording, stack, axis, axis.count())
 
-  resampled = resample.resample(recording, stack, axis)
+  var resampled = resample.resample(recording, stack, axis)
+  if marker is some(number) { empty.mark(edit resampled.samples, number) }
   (depth_trace(header, axis, resampled.samples), resampled.is_coarse)
 }
 

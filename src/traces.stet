@@ -1,4 +1,5 @@
 // The text of a trace, which is one line: id,x,y,start,step, and then its samples.
+import ./empty { Marker }
 import ./input { Mistake, mistake }
 import ./resample { DepthAxis, Recording, is_recorded }
 import ./stack { Stack }
@@ -88,24 +89,33 @@ spec fn cells_of(line: [u8]) -> [[u8]] {
 }
 
 // What has to be true of the line that's printed for a trace. It keeps the header, has a cell for
-// each depth of the axis, and leaves empty exactly the depths that the recording doesn't cover.
-pub spec fn is_in_depth(line: [u8], trace: Trace, stack: Stack, axis: DepthAxis) -> Bool {
+// each depth of the axis, and leaves blank exactly the depths that the recording doesn't cover, or
+// none if there's a marker.
+pub spec fn is_in_depth(
+  line: [u8],
+  trace: Trace,
+  stack: Stack,
+  axis: DepthAxis,
+  marker: Marker?,
+) -> Bool {
   cells = cells_of(line)
   cells.size == 5 + axis.count()
     and cells[..3] == trace.header.parts(',')
     and every i in 0..axis.count() {
-      (cells[5 + i].size > 0) == is_recorded(trace.recording, stack, axis.first + i * axis.step)
+      (cells[5 + i].size > 0)
+        == (marker is not none or is_recorded(trace.recording, stack, axis.first + i * axis.step))
     }
 }
 
 // Returns the line for this trace, stretched through the stack, and whether the axis is too coarse
 // for it.
-pub fn Trace.in_depth(self, stack: Stack, axis: DepthAxis) -> (Text, Bool) {
-  claim is_in_depth(result.0, self, stack, axis)
+pub fn Trace.in_depth(self, stack: Stack, axis: DepthAxis, marker: Marker?) -> (Text, Bool) {
+  claim is_in_depth(result.0, self, stack, axis, marker)
   claim result.0.count_of('\n') == @header.count_of('\n') + 1
   claim result.1 == resample.has_gap(@recording, stack, axis, axis.count())
 
-  resampled = resample.resample(@recording, stack, axis)
+  var resampled = resample.resample(@recording, stack, axis)
+  if marker is some(number) { empty.mark(edit resampled.samples, number) }
   (depth_line(self, axis, resampled.samples), resampled.is_coarse)
 }
 

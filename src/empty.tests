@@ -11,3 +11,11 @@ test "the marker is the nearest 32-bit float, and is never -0" {
 
   expect read_marker(text).bits() == bits
 }
+
+test "a recorded value is moved off the largest and smallest markers too" {
+  (marker, moved) = each((0x7f7f_ffff, 0x7f7f_fffe), (0xff7f_ffff, 0xff7f_fffe), (1, 0))
+  number = F32.from_bits(u32(marker))
+  var samples: List<F32?> = [none, number, 2.0]
+  mark(edit samples, number)
+  expect samples.map(sample => sample?.bits()) == [u32(marker), u32(moved), 0x4000_0000]
+}

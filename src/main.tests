@@ -859,3 +859,26 @@ test "a bad --empty is refused before anything is printed or saved" with scenari
     expect read_file("tops.csv") is none
   })
 }
+
+test "a recorded value never passes for empty, even one between two samples" with scenarios {
+  (number, first, last, cells) = each(
+    ("9999", F32(9999.0), F32(1.0), "9998.999,5000,1,9999"),
+    ("-999.25", -999.0, -999.5, "-999,-999.24994,-999.5,-999.25"),
+    ("0", -1.0, 1.0, "-1,1.1754944e-38,1,0"),
+    ("-0", 0.0, -0.0, "1.1754944e-38,1.1754944e-38,1.1754944e-38,0"),
+  )
+  options = "--step 4 --to 12 --empty {number}"
+  input = file_header(5, 2) + trace_header() + floats([first, last])
+  line = "1,0,0,0,4,{cells}"
+
+  with_tool(() => {
+    on_text = run_command("--grid flat.csv {options}", input: "1,0,0,0,8,{first},{last}\n")
+    expect on_text == CommandResult { stdout: "{line}\n" }
+    expect run_command("{from_segy} {options}", input: input) == on_text
+    expect run_binary("{to_segy} {options}", input) == BinaryResult {
+      stdout: file_header(5, 4, [(3217, 3218, 4000), (3255, 3256, 1)])
+        + trace_header(sampled(4, 4000))
+        + as_segy_samples(line),
+    }
+  })
+}

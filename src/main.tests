@@ -384,11 +384,14 @@ fn sorted_warnings(warnings: [Text]) -> List<Text> {
 
 type QuarterMeters = Int where 1 <= it <= 200
 
+fn empty_option(marker: i8?) -> Text { marker.map(number => " --empty {number}") else "" }
+
 test "a whole run agrees with the slow model" (
   field: Field,
   shots: List<Shot>,
   step: QuarterMeters,
   has_last_line_feed: Bool,
+  marker: i8?,
 ) with scenarios {
   with_tool(() => {
     write_file("grid.csv", field.ground.text())
@@ -397,7 +400,7 @@ test "a whole run agrees with the slow model" (
     places = List.filled_by(shots.size, i => Place { name: "t{i}", spot: shots[i].spot })
     outcome = run_command(
       "--grid grid.csv --wells wells.csv --radius {field.radius} --boundaries tops.csv "
-        + "--from 0.5 --step {meters} --to 60",
+        + "--from 0.5 --step {meters} --to 60{empty_option(marker)}",
       input: List.filled_by(shots.size, i => shots[i].line("t{i}")).join("\n")
         + if has_last_line_feed { "\n" } else { "" },
     )
@@ -415,7 +418,9 @@ test "a whole run agrees with the slow model" (
       cells = lines[i].split(',').list()
       expect lines[i].starts_with("t{i},{shot.spot.x},{shot.spot.y},0.5,{meters},")
       expect cells.size == 5 + depths.size
-      for k, cell in cells[5..] { expect model.is_cell_for(cell, shot.sample(beds, depths[k])) }
+      for k, cell in cells[5..] {
+        expect model.is_cell_for(cell, shot.sample(beds, depths[k]), marker)
+      }
 
       if shot.is_coarse(beds, depths) { coarse.push(places[i]) }
     }
@@ -742,6 +747,7 @@ test "a survey gives the same samples, warnings and tops in each form, and keeps
   shots: List<Shot>,
   step: QuarterMeters,
   seed: u32,
+  marker: i8?,
 ) with scenarios {
   var rng = random.new(seed)
   format = [1, 2, 3, 5, 8][rng.below(5)]
@@ -769,6 +775,7 @@ test "a survey gives the same samples, warnings and tops in each form, and keeps
     write_file("grid.csv", field.ground.text())
     write_file("wells.csv", field.wells_text())
     command = "--grid grid.csv --wells wells.csv --radius {field.radius} --from 1 --step {step_mm}e-3 --to 60"
+      + empty_option(marker)
     on_text = run_command("{command} --boundaries text.csv", input: text)
     lines = on_text.stdout.lines()
     expect lines.size == shots.size
@@ -879,6 +886,45 @@ test "a recorded value never passes for empty, even one between two samples" wit
       stdout: file_header(5, 4, [(3217, 3218, 4000), (3255, 3256, 1)])
         + trace_header(sampled(4, 4000))
         + as_segy_samples(line),
+    }
+  })
+}
+
+// The number is one of the values that are recorded, if there are any, so that the two always meet.
+test "--empty's number is at just the empty depths, and all else is as it is without it" (
+  field: Field,
+  shots: List<Shot>,
+  step: QuarterMeters,
+  seed: u32,
+) with scenarios {
+  var rng = random.new(seed)
+  input = shots.map(shot => shot.line("t") + "\n").join("")
+  command =
+    "--grid grid.csv --wells wells.csv --radius {field.radius} --step {F64(step) / 4.0} --to 60"
+
+  with_tool(() => {
+    write_file("grid.csv", field.ground.text())
+    write_file("wells.csv", field.wells_text())
+    plain = run_command("{command} --boundaries plain.csv", input: input)
+    plain_lines = plain.stdout.lines()
+    number = rng.choice(plain_lines.flat_map(filled_cells)) else -999.25
+    marked = run_command("{command} --boundaries marked.csv --empty {number}", input: input)
+    expect marked == CommandResult { ..plain, stdout: marked.stdout }
+    expect read_file("marked.csv") == read_file("plain.csv")
+    expect marked.stdout.lines().size == shots.size
+
+    for i, line in marked.stdout.lines() {
+      (cells, plain_cells) = (line.split(',').list(), plain_lines[i].split(',').list())
+      expect cells.size == plain_cells.size and cells[..5] == plain_cells[..5]
+      for k in 5..cells.size {
+        value = cells[k].to_float() else panic("a sample is blank or isn't a number")
+        expect (value == number) == (plain_cells[k] == "")
+        if plain_cells[k].to_float() == number {
+          expect value.is_near(number, number.abs() * 3e-7 + 2e-38)
+        } else if plain_cells[k] != "" {
+          expect cells[k] == plain_cells[k]
+        }
+      }
     }
   })
 }

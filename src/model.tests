@@ -157,10 +157,12 @@ pub fn Shot.is_coarse(self, beds: [Bed], depths: [Int]) -> Bool {
   false
 }
 
-// A cell is a 32-bit float, and those are 0.000008 apart at the greatest strengths.
-pub fn is_cell_for(cell: Str, sample: F64?) -> Bool {
-  expected = sample else return cell == ""
-  cell.to_float() is some(found) and found.is_near(expected, 0.00001)
+// A cell is a 32-bit float, and those are 0.000008 apart at the greatest strengths. `marker` is the
+// number that `--empty` gives, if any.
+pub fn is_cell_for(cell: Str, sample: F64?, marker: i8?) -> Bool {
+  is_empty = cell == (marker.map(number => "{number}") else "")
+  expected = sample else return is_empty
+  not is_empty and cell.to_float() is some(found) and found.is_near(expected, 0.00001)
 }
 
 // A well's tops, as percentages of the grid's depths, so that some fit and some don't.

@@ -58,7 +58,7 @@ test "each sample has the model's strength" (ground: Ground, shot: Shot) {
   cells = converted(without_wells(ground), shot.line("t"), axis).trim_end().split(',').list()
   expect cells.size == 5 + 31
   for i, cell in cells[5..] {
-    expect model.is_cell_for(cell, shot.sample(beds, first + i * step))
+    expect model.is_cell_for(cell, shot.sample(beds, first + i * step), none)
   }
 }
 

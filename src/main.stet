@@ -308,6 +308,9 @@ fn run(options: Options) -> Int {
   // The warnings about the grid and the wells are all given before the first trace is converted.
   claim before convert_traces(model: used) { are_given(used.warnings) }
 
+  // Traces get a marker exactly when --empty is given.
+  claim before convert_traces(marker: used) { (used is none) == (options.empty is none) }
+
   axis = options.axis()
   marker = options.marker()
   model = read_survey(options)

@@ -91,7 +91,7 @@ spec fn starts_with_header(bytes: [u8], header: [u8], axis: DepthAxis) -> Bool {
 
 // What has to be true of the bytes that are written for a trace. They keep its header, and have a
 // sample for each depth of the axis, which is the marker, or else NaN, if the recording doesn't
-// cover it.
+// cover it. No other sample is the marker.
 pub spec fn is_in_depth(
   bytes: [u8],
   header: [u8],
@@ -103,8 +103,11 @@ pub spec fn is_in_depth(
   bytes.size == 240 + 4 * axis.count()
     and starts_with_header(bytes, header, axis)
     and every i in 0..axis.count() {
-      is_recorded(recording, stack, axis.first + i * axis.step)
-        or bytes.be32(240 + 4 * i) == (marker?.bits() else 0x7fc0_0000)
+      if is_recorded(recording, stack, axis.first + i * axis.step) {
+        bytes.be32(240 + 4 * i) is some(bits) and F32.from_bits(bits) != marker
+      } else {
+        bytes.be32(240 + 4 * i) == (marker?.bits() else 0x7fc0_0000)
+      }
     }
 }
 

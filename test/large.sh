@@ -45,6 +45,9 @@ echo >> in.csv
 [ "$(tr -cd , < out.csv | wc -c)" -eq 10000004 ]
 [ "$(tail -c 18 out.csv)" = "1999999.8,2000000" ]
 
+echo 'short,0,0,0,4,0' | "$PROGRAM" --grid grid.csv --step 0.4 --to 3999999.6 --empty 0 > out.csv
+[ "$(tr , '\n' < out.csv | tail -n +6 | uniq -c | tr -s ' \n' ' ')" = " 1 1.1754944e-38 9999999 0 " ]
+
 # SEG-Y with 32,767 further headers, and 100 traces of 65,535 IBM floats that are 3 ms apart, to the
 # most depths that it can hold. The last five are below the recording.
 zeros() { head -c "$1" /dev/zero; }
@@ -57,3 +60,8 @@ printf 'x,y,layer,top_ms,speed\n0,0,rock,0,2000\n' > grid.csv
 "$PROGRAM" --grid grid.csv --in segy --out segy --from 65 --step 5.999 --to 196630 in.sgy > out.sgy
 [ "$(wc -c < out.sgy)" -eq $((3600 + 32767 * 3200 + 100 * (240 + 32767 * 4))) ]
 [ "$(tail -c 24 out.sgy | od -An -N8 -tx1 | tr -d ' ')" = 000000007fc00000 ]
+
+"$PROGRAM" --grid grid.csv --in segy --out segy --from 65 --step 5.999 --to 196630 --empty -0 \
+  in.sgy > marked.sgy
+[ "$(wc -c < marked.sgy)" -eq "$(wc -c < out.sgy)" ]
+[ "$(tail -c 24 marked.sgy | od -An -N8 -tx1 | tr -d ' ')" = 0080000000000000 ]

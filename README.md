@@ -26,11 +26,11 @@ level of time 0, so measure the wells' depths straight down from there.
 
 **Traces** in text have one line each, with no heading or quoting: `id,x,y,start,step`, and then the
 samples. The output has the same form, with `id,x,y` untouched, and `start` and `step` in meters. A
-depth that the recording doesn't cover is an empty cell. Samples are read off the straight line
-between their neighbors, with no filtering, so choose a `--step` no larger than the slowest layer's
-speed times half the time step: 3 m for 1,500 m/s and 4 ms. If two neighboring depths that both get
-a value are at least two of the trace's time steps apart, an echo can be lost between them. One
-warning then gives the number of such traces, and names the first.
+depth that the recording doesn't cover is an empty cell, unless you give `--empty`. Samples are read
+off the straight line between their neighbors, with no filtering, so choose a `--step` no larger
+than the slowest layer's speed times half the time step: 3 m for 1,500 m/s and 4 ms. If two
+neighboring depths that both get a value are at least two of the trace's time steps apart, an echo
+can be lost between them. One warning then gives the number of such traces, and names the first.
 
 If the last trace's line doesn't end with a line feed, it's converted with a warning that the input
 may have been cut off. A cut that falls just after a line feed can't be seen.
@@ -112,10 +112,34 @@ that falls between traces can't be seen.
 - Each trace's start becomes `--from` in meters.
 
 A request is refused unless that count, step and start are whole numbers up to 32,767. So is a
-`--boundaries` that would mix its table into the output. An empty depth is the NaN 7F C0 00 00.
+`--boundaries` that would mix its table into the output. An empty depth is the NaN 7F C0 00 00,
+unless you give `--empty`.
 
 From SEG-Y to SEG-Y, one core converts about 60,000 traces of 1,000 samples a second. The file's
 headers are held in memory, which takes about 200 MB at the greatest count of further headers.
+
+## A number for empty depths
+For programs that can't load a blank cell or a NaN, `--empty NUMBER` writes that number at each
+depth that the recording doesn't cover, in text and in SEG-Y. In the example's folder,
+
+    ../tmp/time2depth --grid grid.csv --wells wells.csv --radius 400 --step 25 --to 125 \
+      --empty -999.25 traces.csv
+
+prints
+
+    west,0,0,0,25,0,0.6666666,0.2,0,-999.25,-999.25
+    middle,500,0,0,25,0,0.5,0.40625,0.022727275,0,-999.25
+    east,1000,0,0,25,0,0.7647059,0.1764706,-0.4117647,-1,-0.1666667
+
+The number is read and written like any sample, so it's rounded to the nearest 32-bit float. -0
+counts as 0. One that isn't a number, or is NaN, infinite or too large, is refused. The headers, the
+warnings and the `--boundaries` table are the same as without it.
+
+**Only empty depths get the number,** so that a real echo never shows as "no data". A recorded value
+that equals it is written as the next 32-bit float toward 0, such as 9998.999 for 9999. With
+`--empty 0`, a recorded 0 is written as 1.1754944e-38, the smallest float with full precision. A
+program that rounds the values, or matches the number loosely, can't tell these apart, so for that
+choose a number far from your echoes.
 
 ## What's proved
 The proofs are about the numbers once they've been read. Reading them is only tested.
@@ -126,14 +150,14 @@ The proofs are about the numbers once they've been read. Reading them is only te
   so a layer with no thickness adds nothing. Going from depth to time is right to the nanosecond.
 - **The printed line.** With text output, a run that finishes prints one line for each trace that it
   has read. That line has a cell for each depth that was asked for, and if the trace was text, begins
-  with its first three cells, unchanged. A cell is empty exactly when its depth is outside the
-  recording, in the layers under that trace. The numbers in the cells are only tested, and so is
-  splitting the input into lines.
+  with its first three cells, unchanged. A cell is blank exactly when its depth is outside the
+  recording, in the layers under that trace, and with `--empty` no sample's cell is. The numbers in
+  the cells are only tested, even `--empty`'s, and so is splitting the input into lines.
 - **SEG-Y output** is the file's headers and then only whole traces, with a sample for each depth,
   even if bad input stops the run. A run that finishes writes each trace that it has read, once. The
   headers have the values given above, and every other byte is the input's. A depth outside the
-  recording is that NaN. That no other depth is, and that the values are the same as in text, are
-  only tested.
+  recording is that NaN. With `--empty` it's that number instead, and no other depth is. That no
+  recorded depth is NaN, and that the values are the same as in text, are only tested.
 - **SEG-Y that's cut off.** Each trace that's converted has taken its whole header and samples from
   the input, and a run only finishes if no byte follows the last one. Working out the size of the
   samples, cuts in the file's headers, the message and the exit code are only tested.
@@ -177,6 +201,8 @@ Other whole runs check that:
   follow its last line feed.
 - A generated survey gives the same values, empty depths, warnings and tops as text and as SEG-Y, in
   each sample format.
+- With `--empty`, no sample is blank or NaN, and just the empty depths have the number, even if it's
+  one of the recorded values. The other cells, the warnings and the tops are as they are without it.
 - SEG-Y that stops at any byte of two traces, or at the edges of the file's headers, exits with 2
   unless it stops between traces.
 

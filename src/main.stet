@@ -24,6 +24,7 @@ type Form = text | segy
 // As text, each line of TRACES, or of standard input, is id,x,y,start_ms,step_ms and then the
 // samples. The exit code is 1 if the output is complete but there were warnings, and 2 if it's
 // incomplete.
+// A recorded value that equals --empty's number is moved by a tiny amount, to tell the two apart.
 data Options {
   traces: cli.FileOrDash?,
   grid: cli.File,             // the layers, as CSV with the columns x, y, layer, top_ms and speed

@@ -23,6 +23,13 @@ convert --boundaries tops.csv traces.csv > out
 diff expected out
 grep -qx 'east,1000,0,shale,60,100,3000,yes,' tops.csv
 
+convert --empty -999.25 traces.csv > out
+diff - out <<END
+west,0,0,0,25,0,0.6666666,0.2,0,-999.25,-999.25
+middle,500,0,0,25,0,0.5,0.40625,0.022727275,0,-999.25
+east,1000,0,0,25,0,0.7647059,0.1764706,-0.4117647,-1,-0.1666667
+END
+
 # A trace comes out before the next one goes in.
 mkfifo to_tool from_tool
 convert < to_tool > from_tool &

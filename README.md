@@ -142,49 +142,49 @@ program that rounds the values, or matches the number loosely, can't tell these 
 choose a number far from your echoes.
 
 ## What's proved
-The proofs are about the numbers once they've been read. Reading them is only tested.
+The proofs begin once the options, files and traces have been read, and end where output and
+warnings are handed over to be written. Reading, writing and the exit code are only tested, and so
+is the `--boundaries` table.
 
-- **A later echo always maps to a greater depth,** in any stack of layers that the program can
-  build. That each printed sample is taken from the echo at its depth is only tested.
+- **A later echo always maps to a greater depth,** whatever the grid and the wells say.
 - **An echo's depth** is exactly the sum of its time in each layer times that layer's speed, halved,
   so a layer with no thickness adds nothing. Going from depth to time is right to the nanosecond.
-- **The printed line.** With text output, a run that finishes prints one line for each trace that it
-  has read. That line has a cell for each depth that was asked for, and if the trace was text, begins
-  with its first three cells, unchanged. A cell is blank exactly when its depth is outside the
-  recording, in the layers under that trace, and with `--empty` no sample's cell is. The numbers in
-  the cells are only tested, even `--empty`'s, and so is splitting the input into lines.
-- **SEG-Y output** is the file's headers and then only whole traces, with a sample for each depth,
-  even if bad input stops the run. A run that finishes writes each trace that it has read, once. The
-  headers have the values given above, and every other byte is the input's. A depth outside the
-  recording is that NaN. With `--empty` it's that number instead, and no other depth is. That no
-  recorded depth is NaN, and that the values are the same as in text, are only tested.
-- **SEG-Y that's cut off.** Each trace that's converted has taken its whole header and samples from
-  the input, and a run only finishes if no byte follows the last one. Working out the size of the
-  samples, cuts in the file's headers, the message and the exit code are only tested.
-- **Lost echoes.** A trace is judged too coarse exactly when two neighboring depths that both get a
-  value are at least two time steps apart. In any other trace, an echo from between two such depths
-  is less than one time step from one of them. That it then counts toward that value, and that each
-  coarse trace is counted in the warning, are only tested.
+  That each output sample has the strength of the echo at its depth is only tested.
+- **Every trace comes out.** A run that finishes writes each trace that it has read, once, with a
+  sample for each depth that was asked for.
+- **Text output** keeps the `id,x,y` of a text trace unchanged. A sample's cell is blank exactly
+  when its depth is outside the recording, and with `--empty` none is blank. The numbers in the
+  cells are only tested, even `--empty`'s.
+- **SEG-Y output** is the file's headers and then only whole traces, even if bad input stops the
+  run, though a full disk can cut it anywhere. The headers change only as described above. A depth
+  outside the recording is NaN. With `--empty` it's that number instead, and no other depth is. That
+  no recorded depth is NaN, and that the values are the same as in text, are only tested.
+- **SEG-Y that's cut off.** A trace is only converted if its header and samples are all there, and a
+  run only finishes if no byte follows the last trace. Working out how many bytes the samples take,
+  and noticing a cut in the file's headers, are only tested.
+- **Lost echoes.** `--step` is judged too coarse for a trace exactly when two neighboring depths
+  that both get a value are at least two time steps apart. Otherwise, every echo between two
+  neighboring values is less than one time step from one of them. That it then counts toward that
+  value is only tested. An echo above the first value or below the last can be lost with no warning.
 - **The number of depths** is never more than 10,000,000. That just the larger requests are refused
   is only tested.
-- **The grid.** Its lines rise, and each node has every layer. At a node, the grid gives that node's
-  layers. Elsewhere each top and speed is within 1 ns or 1 mm/s of the exact blend of the four nodes
-  around it, or of the nearest edge. A top is then only moved if one above it is later, and to that
-  time.
-- **Crossed tops.** If two tops cross anywhere, even between nodes, a warning that names both layers
-  is issued before the first trace is converted. Each place that's inspected adds one to the count
-  of just the pairs that cross there, and becomes a pair's worst place only if it's worse. A
-  tally's warnings are issued after the last printed trace, even if the run then fails. That every
-  well and trace is counted in it, and writing the warnings and their counts out, are only tested.
+- **The grid.** At a node, the tops and speeds are that node's own. Elsewhere each is within 1 ns or
+  1 mm/s of the exact blend of the four nodes around it, or of the nearest edge. Wherever a top is
+  earlier than one above it, it's then moved down to that time, and no other top is moved.
+- **Crossed tops.** If two of the grid's tops cross anywhere, even between nodes, a warning names
+  both layers before the first trace is converted.
+- **Warnings about traces** are given after the last trace that was written, even if bad input
+  then stops the run. That no trace is missed in them, and that the counts and places in any warning
+  are right, are only tested.
 - **Wells** change no top's echo time, and change nothing at a position that's outside all their
   radii. With up to a million wells, two more things are proved:
   - Every speed stays between half and twice the grid's, however the radii overlap.
   - At a well, each top comes out at the well's depth, or else a warning names the top and the well.
-    It's met to within 2 mm, plus 0.5 mm for each second of its echo time. Leaving out every top
-    would satisfy this too, and which ones are left out is only tested.
+    It's met to within 2 mm, plus 0.5 mm for each second of its echo time. That a top is only left
+    out when it doesn't fit is only tested.
 - **No crashes in the program's own code.** Every index, sum and conversion is in range, but for
-  counts that would take 2⁶³ steps to overflow. This leaves out the libraries and running out of
-  memory.
+  counts that would take 2⁶³ steps to overflow. This leaves out the libraries, running out of
+  memory, and the check under "What's checked as it runs".
 
 ## What's only tested
 Whole runs on generated grids, wells and traces are compared with the slow model in src/model.tests.

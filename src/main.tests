@@ -1,7 +1,8 @@
 // These tests run the real main on a simulated machine.
 import random
 import server/scenarios {
-  CommandResult, check_all_or_nothing, read_file, run_command, start_command, write_file,
+  CommandResult, check_all_or_nothing, read_file, read_file_bytes, run_command, start_command,
+  write_file,
 }
 import ./model { Bed, Field, Place, Shot, layer_count, mm }
 import ./segy_model {
@@ -161,6 +162,34 @@ test "--boundaries never replaces an input, or an older table by a partial one" 
     write_file("tops.csv", "older")
     expect run_command("{convert} --boundaries tops.csv", input: ramp("a,0,0") + "b").exit_code == 2
     expect read_file("tops.csv") == "older"
+  })
+}
+
+const heading = "trace,x,y,layer,top_ms,top_m,speed,recorded,crosses"
+const older_table = "{heading}\nz,5,5,rock,0,0,1800,yes,\n"
+
+// This command saves `one_table` for `one_trace`.
+const save_tops = "--grid flat.csv --step 4 --to 8 --boundaries"
+const one_trace = "a,0,0,0,4,1,2,3\n"
+const one_table = "{heading}\na,0,0,rock,0,0,2000,yes,\n"
+
+fn not_a_table(name: Str) -> CommandResult {
+  refusal("--boundaries won't replace {name}, since it isn't an earlier table")
+}
+
+test "--boundaries replaces an earlier table, but not a survey" with scenarios {
+  with_tool(() => {
+    write_file("v.csv", one_trace)
+    write_file("old.csv", older_table)
+    expect run_command("{save_tops} v.csv", input: one_trace) == not_a_table("v.csv")
+    expect read_file("v.csv") == one_trace
+    expect run_command("{save_tops} old.csv v.csv") == CommandResult { stdout: one_trace }
+    expect read_file("old.csv") == one_table
+
+    survey = file_header(5, 1) + trace_header() + floats([2.0])
+    for name in ["a.sgy", "b.sgy"] { write_file(name, survey) }
+    expect run_command("--in segy {save_tops} a.sgy b.sgy") == not_a_table("a.sgy")
+    expect read_file_bytes("a.sgy") == survey
   })
 }
 

@@ -1,8 +1,9 @@
 // These tests run the real main on a simulated machine.
+import file_details
 import random
 import server/scenarios {
-  CommandResult, check_all_or_nothing, read_file, read_file_bytes, run_command, start_command,
-  write_file,
+  CommandResult, check_all_or_nothing, main_host, read_file, read_file_bytes, run_command,
+  start_command, write_file,
 }
 import ./model { Bed, Field, Place, Shot, layer_count, mm }
 import ./segy_model {
@@ -159,9 +160,9 @@ test "--boundaries never replaces an input, or an older table by a partial one" 
         == refusal("--boundaries would overwrite {name}")
     }
 
-    write_file("tops.csv", "older")
+    write_file("tops.csv", older_table)
     expect run_command("{convert} --boundaries tops.csv", input: ramp("a,0,0") + "b").exit_code == 2
-    expect read_file("tops.csv") == "older"
+    expect read_file("tops.csv") == older_table
   })
 }
 
@@ -190,6 +191,67 @@ test "--boundaries replaces an earlier table, but not a survey" with scenarios {
     for name in ["a.sgy", "b.sgy"] { write_file(name, survey) }
     expect run_command("--in segy {save_tops} a.sgy b.sgy") == not_a_table("a.sgy")
     expect read_file_bytes("a.sgy") == survey
+  })
+}
+
+type HeadingPart = Int where 0 <= it <= heading.size
+
+// The file's bytes are drawn close to the heading: all or part of it, with anything on each side.
+test "a file is replaced if it's empty or begins with the heading, and is left alone if not" (
+  lead: u8?,
+  part: HeadingPart?,
+  rest: List<u8>,
+) with scenarios {
+  var contents = concat([heading[..part else heading.size], rest])
+  if lead is some(byte) { contents.insert(0, byte) }
+  name = each("file", "link")
+
+  with_tool(() => {
+    write_file("file", contents)
+    main_host().run_function(() => file_details.make_symlink("file", "link"))
+    outcome = run_command("{save_tops} {name}", input: one_trace)
+    if contents.is_empty() or contents.starts_with(heading) {
+      expect outcome == CommandResult { stdout: one_trace }
+      expect read_file("file") == one_table
+    } else {
+      expect outcome == not_a_table(name)
+      expect read_file_bytes("file") == contents
+    }
+  })
+}
+
+test "a file that can't be read is left alone, whatever it holds" with scenarios {
+  contents = each("", older_table, one_trace)
+  with_tool(() => {
+    write_file("tops.csv", contents)
+    main_host().run_function(() => file_details.chmod("tops.csv", 0o200))
+    expect run_command("{save_tops} tops.csv", input: one_trace)
+      == refusal("tops.csv: access is denied")
+    expect read_file("tops.csv") == contents
+  })
+}
+
+// As in `… | tee v.csv | time2depth --boundaries v.csv`.
+test "a file that's filled during the run is left alone" with scenarios {
+  with_tool(() => {
+    if each(false, true) { write_file("v.csv", "") }
+    process = start_command("{save_tops} v.csv")
+    process.type_text(one_trace)
+    expect process.wait_for_exit(1s) is none and process.stdout() == one_trace
+
+    write_file("v.csv", one_trace)
+    process.close_input()
+    expect process.wait_for_exit(1m) == 2 and process.stderr() == not_a_table("v.csv").stderr
+    expect read_file("v.csv") == one_trace
+  })
+}
+
+test "a --boundaries is refused before even the grid's warnings are printed" with scenarios {
+  with_tool(() => {
+    write_file("wedge.csv", wedge.replace("0,0,shale,8,", "0,0,shale,0,"))
+    expect run_command("{convert} --boundaries flat.csv") == not_a_table("flat.csv")
+    expect run_command("{convert} --boundaries wedge.csv")
+      == refusal("--boundaries would overwrite wedge.csv")
   })
 }
 

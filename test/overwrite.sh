@@ -1,14 +1,18 @@
 #!/bin/sh
-# --boundaries must never replace a file that the run reads or writes, whatever name it's given by.
+# --boundaries must never replace a file that the run reads or writes, or one that isn't an earlier
+# table, whatever name it's given by.
 set -eu
 example=$(dirname "$0")/../example
 files='grid.csv wells.csv traces.csv stdin stdout stderr'
+heading=trace,x,y,layer,top_ms,top_m,speed,recorded,crosses
 
 # Runs the tool on new files, with --boundaries naming the file $1 in the way $2.
 convert() {
-  rm -f $files unrelated link
+  rm -f $files survey table empty link
   cp "$example"/*.csv .
-  for name in stdin stdout stderr unrelated; do echo "older $name" > $name; done
+  cp traces.csv survey
+  : > empty
+  for name in stdin stdout stderr table; do echo "$heading,older $name" > $name; done
   for name in $files; do head -n 1 $name > $name.first; done
   case $2 in
     itself) out=$1 ;;
@@ -31,7 +35,14 @@ for way in itself full_path symbolic_link hard_link; do
     [ $code = 2 ] && grep -q 'would overwrite' stderr || fail "exit $code: $(cat stderr)"
   done
 
-  file=unrelated
+  file=survey
   convert $file $way
-  [ $code = 0 ] && grep -q '^east,1000,0,shale,' "$out" || fail "exit $code: $(cat stderr)"
+  [ $code = 2 ] && grep -qF "won't replace $out," stderr || fail "exit $code: $(cat stderr)"
+  cmp traces.csv survey
+  cmp stdout.first stdout
+
+  for file in table empty; do
+    convert $file $way
+    [ $code = 0 ] && grep -q '^east,1000,0,shale,' "$out" || fail "exit $code: $(cat stderr)"
+  done
 done

@@ -45,6 +45,16 @@ head -c 45 traces.csv | convert > out 2> err || code=$?
 [ "$code" = 1 ]
 grep -q 'cut off, since its last trace, middle,' err
 
+# A device, a named pipe and a descriptor of a new file all take the table.
+convert --boundaries /dev/null traces.csv > out
+mkfifo table
+cat table > piped.csv &
+convert --boundaries table traces.csv > out
+wait $!
+cmp tops.csv piped.csv
+convert --boundaries /dev/fd/3 traces.csv > out 3> opened.csv
+cmp tops.csv opened.csv
+
 cp traces.csv in.csv
 refused 'would overwrite' --boundaries in.csv < in.csv
 cmp traces.csv in.csv

@@ -25,6 +25,7 @@
 10. A trace gets the same values and the same empty depths, whichever form it's read or written in.
 11. SEG-Y input that ends inside a header or a trace always exits with 2.
 12. With `--empty`, no sample in the output is a NaN or a blank cell.
+13. `--boundaries` never replaces a file that holds anything but an earlier table.
 
 ## Other rules
 - The grid's tops are in echo time, and a layer reaches from its own top to the next layer's.
@@ -81,3 +82,8 @@
   output, even /dev/null. Another program that joins the two later can't be seen.
 - An `--empty` that's too small for a 32-bit float is 0, whatever its sign. The number means nothing
   in the input, where a sample that equals it is an echo like any other.
+- An earlier table is known by its first bytes alone. Anything may follow the heading, even on its
+  line, and nothing may come before it, not even a byte-order mark.
+- The `--boundaries` file is judged before anything is printed, and again after the last trace. If
+  something else has been put there by then, it's left alone and the run exits with 2. A write in
+  the moment between that and the save can't be seen.

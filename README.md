@@ -47,6 +47,9 @@ above each top are scaled so that it comes out at the well's depth, and that fad
 **`--boundaries FILE`** saves each layer's top under each trace, as CSV with the columns
 `trace,x,y,layer,top_ms,top_m,speed,recorded,crosses`. `recorded` says whether the trace passes
 through that top, and `crosses` names the layer whose top it crosses above in the grid, if any.
+An existing file is only replaced if it's empty or begins with that heading, even through a link.
+Any other is refused and left untouched, as is one that can't be read, or that's an input or a
+redirected stream. The table can also go to a terminal, a device or a pipe.
 
 NOTES.md has the finer rules. One core converts about 17,000 traces of 1,000 samples a second.
 Memory doesn't grow with the number of traces, and takes 15 to 20 bytes for each sample of one.
@@ -205,10 +208,12 @@ Other whole runs check that:
   one of the recorded values. The other cells, the warnings and the tops are as they are without it.
 - SEG-Y that stops at any byte of two traces, or at the edges of the file's headers, exits with 2
   unless it stops between traces.
+- `--boundaries` replaces a file of generated bytes just if it's empty or begins with the heading.
 
 Examples and damaged input cover:
 - Reading the options and the files, and the messages for their mistakes.
-- That `--boundaries` is saved whole or not at all, and never over an input or a redirected stream.
+- That `--boundaries` is saved whole or not at all, and never over a named input or a redirected
+  stream.
 - That `--boundaries` never shares a file or a pipe with SEG-Y output.
 
 ## What's checked as it runs

@@ -6,7 +6,7 @@ import ./stack { Stack }
 import ./traces { Trace }
 import ./units { depth_text, thousandths_text, time_text }
 
-pub const header = "trace,x,y,layer,top_ms,top_m,speed,recorded,crosses\n"
+pub const heading = "trace,x,y,layer,top_ms,top_m,speed,recorded,crosses"
 
 // `stack` is the one that the trace was stretched through.
 pub fn rows(trace: Trace, layers: Grid, stack: Stack) -> Text {

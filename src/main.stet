@@ -300,6 +300,19 @@ fn refuse_to_overwrite(options: Options, out: cli.File) {
         or io.is_same_file("/dev/stderr", out.path())) {
     fail mistake("--boundaries would overwrite standard input, output or error")
   }
+
+  refuse_unless_replaceable(out)
+}
+
+// Only an empty file or an earlier table may be replaced. A pipe or a device is just written to.
+fn refuse_unless_replaceable(out: cli.File) {
+  if io.stat(out.path())?.kind != :file { return }
+
+  var reader = io.reader(out.path())
+  is_empty = reader.fill(boundaries.heading.size) == 0
+  if not is_empty and not reader.buffered().starts_with(boundaries.heading) {
+    fail mistake("--boundaries won't replace {out.text()}, since it isn't an earlier table")
+  }
 }
 
 // Returns how many warnings it gave.
@@ -316,13 +329,13 @@ fn run(options: Options) -> Int {
   marker = options.marker()
   model = read_survey(options)
   var segy_job = open_segy(options, axis)
+  if options.boundaries is some(out) { refuse_to_overwrite(options, out) }
   warn_of(model.warnings)
 
   var about_traces: Size = 0
   if options.boundaries is some(out) {
-    refuse_to_overwrite(options, out)
     io.save_or_print(out.path(), add => {
-      add(boundaries.header)
+      add("{boundaries.heading}\n")
       about_traces = convert_traces(
         options.traces,
         edit segy_job,
@@ -331,6 +344,9 @@ fn run(options: Options) -> Int {
         marker,
         (trace, layers, stack) => { add(boundaries.rows(trace, layers, stack)) },
       )
+
+      // The file is replaced next, and something else may have been put there during the run.
+      refuse_unless_replaceable(out)
     })
   } else {
     about_traces =

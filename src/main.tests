@@ -148,7 +148,7 @@ test "--boundaries quotes the names that need it, and the traces don't" with sce
     write_file("wedge.csv", "x,y,layer,top_ms,speed\n0,0,\"sand, wet\",0,2000")
     expect run_command("{convert} --boundaries tops.csv", input: ramp(`"a,0,0`))
       == CommandResult { stdout: "\"a,0,0,0,4,0,4,8,12,16,,\n" }
-    expect read_file("tops.csv") == boundaries.header + `"""a",0,0,"sand, wet",0,0,2000,yes,` + "\n"
+    expect read_file("tops.csv") == "{heading}\n" + `"""a",0,0,"sand, wet",0,0,2000,yes,` + "\n"
   })
 }
 

@@ -706,6 +706,37 @@ test "--xy-bytes takes two places from 1 to 237, and needs --in segy" with scena
   })
 }
 
+fn no_positions_warning(count: Int) -> Text {
+  "time2depth: warning: all {count} traces are at (0, 0), so x and y may be at other bytes of "
+    + "their headers, which --xy-bytes can name\n"
+}
+
+test "SEG-Y with no positions at the bytes that are read gets a warning" with scenarios {
+  command = "--grid grid.csv --step 4 --to 8 --in segy"
+  input = file_header(3, 0, [(3217, 3218, 0)])
+    + trace_header(numbered(1, 1) + sampled(3, 8000))
+    + big_endian([2, 4, 6], 2)
+    + trace_header(numbered(1, 2) + sampled(3, 8000) + [(73, 76, 100)])
+    + big_endian([2, 4, 6], 2)
+  warned = CommandResult {
+    exit_code: 1,
+    stdout: "1:1,0,0,0,4,2,3,4\n1:2,0,0,0,4,2,3,4\n",
+    stderr: no_positions_warning(2),
+  }
+
+  with_tool(() => {
+    write_file("grid.csv", flat + "100,0,rock,0,4000\n")
+    expect run_command(command, input: input) == warned
+    expect run_command("{command} --xy-bytes 73,77", input: input)
+      == CommandResult { stdout: "1:1,0,0,0,4,2,3,4\n1:2,100,0,0,4,2,2.5,3\n" }
+
+    // A trace that isn't converted doesn't count, wherever it is.
+    cut = refusal("standard input: trace 3: the input is cut off in the trace's samples")
+    expect run_command(command, input: input + trace_header(placed(5, 0) + sampled(3, 8000)))
+      == CommandResult { ..cut, stdout: warned.stdout, stderr: warned.stderr + cut.stderr }
+  })
+}
+
 const to_segy = "{from_segy} --out segy"
 
 // Like a CommandResult, for output that isn't text.

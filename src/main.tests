@@ -737,6 +737,67 @@ test "SEG-Y with no positions at the bytes that are read gets a warning" with sc
   })
 }
 
+// Ground that's the same everywhere, but for a second node or a well.
+table Setting | more_nodes: Str     | wells: Str       | varies: Bool {
+  one_node    | ""                  | ""               | false
+  nodes_east  | "9,0,rock,0,4000\n" | ""               | true
+  nodes_north | "0,9,rock,0,2000\n" | ""               | true
+  with_a_well | ""                  | "W,9,0,rock,0\n" | true
+}
+
+type Millimeters = Int where 0 <= it <= 1
+
+test "just the surveys that are all at (0, 0) are warned of, if the ground varies" (
+  places: List<(Millimeters, Millimeters)?>,
+) with scenarios {
+  setting = each(Setting.all)
+  var input = file_header(5, 1)
+  for place in places {
+    (x, y) = place else (0, 0)
+    input += trace_header(placed(x, y, -1000)) + floats([2.0])
+  }
+
+  is_lost = places.size >= 2 and places.all(place => (place else (0, 0)) == (0, 0))
+  with_tool(() => {
+    write_file("grid.csv", flat + setting.more_nodes)
+    write_file("wells.csv", "well,x,y,layer,top_m\n{setting.wells}")
+    outcome = run_binary(
+      "--grid grid.csv --wells wells.csv --radius 5 --step 4 --to 8 "
+        + "--in segy --out {each("text", "segy")}",
+      input,
+    )
+
+    expect (outcome.exit_code, outcome.stderr)
+      == if is_lost and setting.varies { (1, no_positions_warning(places.size)) } else { (0, "") }
+  })
+}
+
+// This only looks at what comes out, so it can't share a mistake with the rule for the warning.
+test "a survey whose positions are missed comes out right, or else there's a warning" (
+  field: Field,
+  pair: [Shot; 2],
+  more: List<Shot>,
+) with scenarios {
+  var input = file_header(8, 0)
+  for shot in [pair[0], pair[1]] + more {
+    input += trace_header(
+      placed(shot.spot.x, shot.spot.y)
+        + sampled(shot.strengths.size, 1000 * shot.step_ms, shot.start_ms)
+    )
+    input += samples_in(8, shot.strengths)
+  }
+
+  command = "--grid grid.csv --wells wells.csv --radius {field.radius} --step 1 --to 60 "
+    + "--in segy --out segy"
+  with_tool(() => {
+    write_file("grid.csv", field.ground.text())
+    write_file("wells.csv", field.wells_text())
+    missed = run_binary("{command} --xy-bytes 73,77", input)
+    expect missed.stdout == run_binary(command, input).stdout
+      or (missed.exit_code == 1 and missed.stderr.contains("--xy-bytes"))
+  })
+}
+
 const to_segy = "{from_segy} --out segy"
 
 // Like a CommandResult, for output that isn't text.
@@ -901,7 +962,15 @@ test "a survey gives the same samples, warnings and tops in each form, and keeps
     on_text = run_command("{command} --boundaries text.csv", input: text)
     lines = on_text.stdout.lines()
     expect lines.size == shots.size
-    expect run_command("{command} --in segy --boundaries in.csv", input: input) == on_text
+
+    (exit_code, stderr) = if field.doubts_positions(shots) {
+      (1, on_text.stderr + no_positions_warning(shots.size))
+    } else {
+      (on_text.exit_code, on_text.stderr)
+    }
+
+    expect run_command("{command} --in segy --boundaries in.csv", input: input)
+      == CommandResult { exit_code, stdout: on_text.stdout, stderr }
 
     var stdout = with_entries(file, [
       (3217, 3218, step_mm),
@@ -914,7 +983,7 @@ test "a survey gives the same samples, warnings and tops in each form, and keeps
     }
 
     expect run_binary("{command} --in segy --out segy --boundaries out.csv", input)
-      == BinaryResult { exit_code: on_text.exit_code, stdout, stderr: on_text.stderr }
+      == BinaryResult { exit_code, stdout, stderr }
     for name in ["in.csv", "out.csv"] { expect read_file(name) == read_file("text.csv") }
   })
 }

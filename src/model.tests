@@ -349,3 +349,10 @@ pub fn Shot.rows(self, id: Str, beds: [Bed]) -> List<Text> {
       + (if latest == layer { "" } else { "L{latest}" })
   })
 }
+
+// Whether these traces get the warning of no positions, if they're read as SEG-Y.
+pub fn Field.doubts_positions(self, shots: [Shot]) -> Bool {
+  shots.size >= 2
+    and shots.all(shot => shot.spot == Spot { x: 0, y: 0 })
+    and (@ground.nodes().size > 1 or @wells().size > 0)
+}

@@ -87,3 +87,5 @@
 - The `--boundaries` file is judged before anything is printed, and again after the last trace. If
   something else has been put there by then, it's left alone and the run exits with 2. A write in
   the moment between that and the save can't be seen.
+- For the warning that names `--xy-bytes`, a position is judged once it's rounded to 1 mm. Any second
+  node or any well counts, even one that changes no layer.

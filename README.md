@@ -108,6 +108,11 @@ infinite or too large. It stops the run, and the message gives its number. Input
 header or a trace is an error that says "cut off". Either way, earlier traces stay written. A cut
 that falls between traces can't be seen.
 
+Many files keep x and y at other bytes than the ones that are read. If two or more traces are
+converted and all are at (0, 0), one warning names `--xy-bytes`, unless the grid has only one node
+and there are no wells. **Wrong bytes that aren't 0 can't be told from real positions,** so check
+the x and y in the text output or the `--boundaries` table.
+
 **SEG-Y output** copies every header, except that:
 - The format becomes 5, and the unit of length 1, for meters.
 - The file's and each trace's sample count become the number of depths, and their steps become
@@ -203,7 +208,9 @@ Other whole runs check that:
 - Input that stops at any byte of a small survey gets the warning or an error, unless only blanks
   follow its last line feed.
 - A generated survey gives the same values, empty depths, warnings and tops as text and as SEG-Y, in
-  each sample format.
+  each sample format, but for the warning of positions that are all (0, 0).
+- Just the surveys described above get that warning. One of two or more traces that's read at bytes
+  that are 0 gets it, or else comes out the same as at the right bytes.
 - With `--empty`, no sample is blank or NaN, and just the empty depths have the number, even if it's
   one of the recorded values. The other cells, the warnings and the tops are as they are without it.
 - SEG-Y that stops at any byte of two traces, or at the edges of the file's headers, exits with 2

@@ -242,6 +242,7 @@ fn convert_traces(
   } except [note]
 
   segy_axis = segy_job?.output_axis
+  positions_matter = model.can_vary()
   var tally = Tally.new("trace", model.grid)
   io.with_stdout(print => {
     if segy_axis is some(depths) and segy_job is some(job) {
@@ -251,6 +252,7 @@ fn convert_traces(
     each_trace(file, edit segy_job, (trace, origin) => {
       tally.inspect(trace.position, trace.id)
       if origin is :line_without_feed { tally.note_cut_off(trace.id) }
+      if origin is :segy(_) and positions_matter { tally.note_segy_position(trace.position) }
       stack = model.stack_at(trace.position)
       (bytes, is_coarse) = if segy_axis is some(depths) and origin is :segy(header) {
         segy_output.in_depth(header, trace.recording, stack, depths, marker)

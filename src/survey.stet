@@ -97,6 +97,9 @@ spec fn is_warned_of(lines: [Text], layers: Grid, well: Well, layer: Int) -> Boo
   }
 }
 
+// Whether a trace's layers can depend on where it is.
+pub fn Survey.can_vary(self) -> Bool { @grid.node_positions().size > 1 or @ties.all.size > 0 }
+
 pub fn Survey.stack_at(self, position: Position) -> Stack {
   spec column = @grid.column_at(position)
   claim result.layers.size == @grid.names.size

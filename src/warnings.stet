@@ -17,6 +17,7 @@ pub type Tally {
   outside: Places? = none,
   coarse: Places? = none,  // the traces that the output's step is too coarse for
   cut_off: Text? = none,   // the trace whose line had no line feed
+  at_zero: Int? = 0,       // how many SEG-Y positions were noted, or none once one isn't (0, 0)
 }
   claim every pair, _ in @crossed { 0 <= pair.0 < pair.1 < @grid.names.size }
 
@@ -142,12 +143,19 @@ pub fn Tally.note_coarse(edit self, trace: Str) {
 
 pub fn Tally.note_cut_off(edit self, trace: Str) { @cut_off = trace }
 
+// The bytes that a SEG-Y header doesn't use are 0, so reading the wrong ones tends to give (0, 0).
+pub fn Tally.note_segy_position(edit self, position: Position) {
+  if position != Position { x: 0, y: 0 } { @at_zero = none }
+  if edit @at_zero is some(count) { count += 1 }
+}
+
 pub fn Tally.lines(self) -> List<Text> {
   claim result.size
     == @crossed.size
       + one_if(@outside is not none)
       + one_if(@coarse is not none)
       + one_if(@cut_off is not none)
+      + one_if(@at_zero is some(count) and count >= 2)
   claim every pair, _ in @crossed {
     tells_of_crossing(result, @grid.names[pair.0], @grid.names[pair.1])
   }
@@ -177,6 +185,13 @@ pub fn Tally.lines(self) -> List<Text> {
   if @cut_off is some(trace) {
     lines.push(
       "the input may have been cut off, since its last trace, {trace}, doesn't end with a line break"
+    )
+  }
+
+  if @at_zero is some(count) and count >= 2 {
+    lines.push(
+      "all {@counted(count)} are at (0, 0), so x and y may be at other bytes of their headers, "
+        + "which --xy-bytes can name"
     )
   }
 

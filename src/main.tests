@@ -421,6 +421,52 @@ test "bad options and files are refused" with scenarios {
   })
 }
 
+fn given_twice(option: Str) -> CommandResult { refusal("{option} was given twice (see --help)") }
+
+test "a second --wells is refused" with scenarios {
+  with_tool(() => {
+    write_file("grid.csv", flat + "0,0,chalk,4,4000\n")
+    write_file("wells.csv", "well,x,y,layer,top_m\nA,0,0,chalk,5\n")
+    write_file("more.csv", "well,x,y,layer,top_m\nB,900,0,chalk,3\n")
+    expect run_command(
+      "--grid grid.csv --step 4 --to 8 --wells wells.csv --radius 50 --wells more.csv",
+      input: one_trace,
+    ) == given_twice("--wells")
+  })
+}
+
+test "each option is refused if it's given twice, even with the same value" with scenarios {
+  options = [
+    ("--grid", "flat.csv"),
+    ("--step", "4"),
+    ("--from", "0"),
+    ("--to", "8"),
+    ("--wells", "wells.csv"),
+    ("--radius", "50"),
+    ("--boundaries", "tops.csv"),
+    ("--in", "segy"),
+    ("--out", "text"),
+    ("--xy-bytes", "73,77"),
+    ("--empty", "0"),
+  ]
+  command = options.map(((name, value)) => "{name} {value}").join(" ")
+  joiner = each(" ", "=")
+  input = file_header(5, 1) + trace_header() + floats([2.0])
+
+  with_tool(() => {
+    write_file("wells.csv", "well,x,y,layer,top_m\n")
+    listed = run_command("--help").stdout.lines().count(line => line.starts_with("  --"))
+    expect listed == options.size
+
+    for (name, value) in options {
+      expect run_command("{command} {name}{joiner}{value}", input: input) == given_twice(name)
+    }
+
+    expect read_file("tops.csv") is none
+    expect run_command(command, input: input) == CommandResult { stdout: "1,0,0,0,4,2,0,0\n" }
+  })
+}
+
 test "more than 10,000,000 depths are refused, before anything is printed or saved" with scenarios {
   with_tool(() => {
     expect run_command("--grid flat.csv --step 0.001 --to 10000 --from 0.001") == CommandResult {}

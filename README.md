@@ -20,6 +20,8 @@ code is 0 if all went well, 1 if every trace that was read is converted but ther
 standard error, and 2 if the output is missing or incomplete. Any higher code also means that it's
 incomplete, such as 141 if its reader went away, or 102 if memory ran out.
 
+An option that's given twice is refused, even with the same value.
+
 ## The files
 Positions and depths are in meters, speeds in m/s, and times are round trips in ms. Depth 0 is the
 level of time 0, so measure the wells' depths straight down from there.

@@ -369,7 +369,7 @@ fn warn(warning: Str) { report("warning: {warning}") }
 fn report(message: Str) { Log.line("time2depth: {system.unquoted_line(message)}") }
 
 fn main() -> u8 {
-  options = cli.read<Options>("time2depth") catch e { return cli.report(e) }
+  options = cli.read<Options>("time2depth", reject_repeats: true) catch e { return cli.report(e) }
   warning_count = run(options) catch e {
     match e {
       Mistake(found) => report(found.message)

@@ -421,6 +421,27 @@ test "bad options and files are refused" with scenarios {
   })
 }
 
+fn not_whole(option: Str) -> CommandResult {
+  refusal("{option} must be a whole number of millimeters")
+}
+
+test "a --step or --from is never rounded, but --to and --radius are" with scenarios {
+  with_tool(() => {
+    expect run_command("--grid flat.csv --step 0.3048 --to 1", input: one_trace)
+      == not_whole("--step")
+    expect run_command(
+      "--grid flat.csv --step 4 --to 8 --from {each("0.3048", "-0.0004", "1e-400")}"
+    ) == not_whole("--from")
+
+    write_file("wells.csv", "well,x,y,layer,top_m\n")
+    expect run_command(
+      "--grid flat.csv --from 1.5000 --step 25e-1 --to 9.0004 --empty 0"
+        + each("", " --wells wells.csv --radius 0.3048"),
+      input: "a,0,0,0,4,5,0,8\n",
+    ) == CommandResult { stdout: "a,0,0,1.5,2.5,3.125,1.1754944e-38,5,0\n" }
+  })
+}
+
 fn given_twice(option: Str) -> CommandResult { refusal("{option} was given twice (see --help)") }
 
 test "a second --wells is refused" with scenarios {

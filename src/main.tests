@@ -442,6 +442,41 @@ test "a --step or --from is never rounded, but --to and --radius are" with scena
   })
 }
 
+type Length = Int where 1 <= it <= 4_000_000_000
+type Zeros = Int where 0 <= it <= 30
+type Digit = Int where 0 <= it <= 9
+
+// A number of meters: some millimeters, and then zeros and a last digit, which may be 0 too.
+data Written { millimeters: Length, zeros: Zeros, last: Digit, has_exponent: Bool }
+
+fn Written.text(self) -> Text {
+  finer = "{"0".repeat(@zeros)}{@last}"
+  if @has_exponent {
+    return "{@millimeters}{finer}e-{(3 + finer.size).zero_pad(4)}"
+  }
+
+  "{@millimeters / 1000}.{(@millimeters % 1000).zero_pad(3)}{finer}"
+}
+
+test "the output's first depth and step are just as they were written, or the run is refused" (
+  length: Written,
+) with scenarios {
+  meters = model.meters_text(length.millimeters * mm)
+  (option, others, header) = each(
+    ("--step", "--to 0", "a,0,0,0,{meters},"),
+    ("--from", "--step 1 --to {meters}", "a,0,0,{meters},1,"),
+  )
+
+  with_tool(() => {
+    outcome = run_command("--grid flat.csv {option} {length.text()} {others}", input: one_trace)
+    if length.last == 0 {
+      expect outcome.exit_code == 0 and outcome.stdout.starts_with(header)
+    } else {
+      expect outcome.exit_code == 2 and outcome.stdout == "" and outcome.stderr.contains(option)
+    }
+  })
+}
+
 fn given_twice(option: Str) -> CommandResult { refusal("{option} was given twice (see --help)") }
 
 test "a second --wells is refused" with scenarios {
@@ -949,18 +984,19 @@ test "depths that SEG-Y's headers can't describe are refused" with scenarios {
   input = file_header(5, 2) + trace_header(sampled(2)) + floats([2.0, 3.0])
 
   with_tool(() => {
-    for (depths, message) in [
-      ("--step 32.768 --to 100", bad_step),
-      ("--step 2.0004 --to 100", bad_step),
-      ("--step 1 --from 0.5 --to 100", bad_from),
-      ("--step 1 --from 7.9999 --to 100", bad_from),
-      ("--step 1 --from 32768 --to 32768", bad_from),
-      ("--step 1 --to 32767", too_many),
+    for (depths, message, code_as_text) in [
+      ("--step 32.768 --to 100", bad_step, 0),
+      ("--step 2.0004 --to 100", bad_step, 2),
+      ("--step 2.00000000000000000004 --to 100", bad_step, 2),
+      ("--step 1 --from 0.5 --to 100", bad_from, 0),
+      ("--step 1 --from 7.9999 --to 100", bad_from, 2),
+      ("--step 1 --from 32768 --to 32768", bad_from, 0),
+      ("--step 1 --to 32767", too_many, 0),
     ] {
       expect run_command("{to_segy} {depths} --boundaries tops.csv", input: input)
         == refusal(message)
       expect read_file("tops.csv") is none
-      expect run_command("{from_segy} {depths}", input: input).exit_code == 0
+      expect run_command("{from_segy} {depths}", input: input).exit_code == code_as_text
     }
 
     on_text = run_command("{convert} --out segy", input: ramp("a,0,0"))

@@ -26,6 +26,7 @@
 11. SEG-Y input that ends inside a header or a trace always exits with 2.
 12. With `--empty`, no sample in the output is a NaN or a blank cell.
 13. `--boundaries` never replaces a file that holds anything but an earlier table.
+14. The output's first depth and step are exactly those that I asked for, or else the run is refused.
 
 ## Other rules
 - The grid's tops are in echo time, and a layer reaches from its own top to the next layer's.
@@ -68,16 +69,16 @@
 - A signal, or a reader that goes away as `| head` does, ends the run at once, with no warnings
   about its traces. A partial `--boundaries` table then stays in a hidden file that ends with
   `.saving~`, until the next run saves that table.
-- Samples are 32-bit floats. Other numbers are rounded to 1 mm, 1 mm/s or 1 ns. So that the
-  arithmetic is exact in 64 bits, times are from 0 to 200 s, depths from 0 to 4,000 km, the grid's
-  speeds from 10 to 20,000 m/s, and x and y within 1,000,000 km of 0.
+- Samples are 32-bit floats. Other numbers, but for `--step` and `--from`, are rounded to 1 mm,
+  1 mm/s or 1 ns. So that the arithmetic is exact in 64 bits, times are from 0 to 200 s, depths from
+  0 to 4,000 km, the grid's speeds from 10 to 20,000 m/s, and x and y within 1,000,000 km of 0.
 - SEG-Y's file headers, with any further ones, are read and judged before anything is printed, even
   the grid's warnings. Empty SEG-Y input is cut off. So is a trace that's both bad and incomplete.
 - A SEG-Y position is rounded to 1 mm just as the same number is in text. A sample that's too small
   for a 32-bit float becomes 0. SEG-Y output can have a -0, which text prints as 0.
 - `--xy-bytes` may overlap other fields, even those that SEG-Y output rewrites.
-- With `--out segy`, `--step` and `--from` are judged as they were written, and not once they're
-  rounded to 1 mm. So `--step 2.0004` is refused.
+- `--step` and `--from` are judged by every digit that was written. So 0.10000000000000001, as a
+  script may print 0.1, is refused.
 - With `--out segy`, `--boundaries` is refused if it's the same file, pipe or device as standard
   output, even /dev/null. Another program that joins the two later can't be seen.
 - An `--empty` that's too small for a 32-bit float is 0, whatever its sign. The number means nothing

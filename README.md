@@ -20,7 +20,8 @@ code is 0 if all went well, 1 if every trace that was read is converted but ther
 standard error, and 2 if the output is missing or incomplete. Any higher code also means that it's
 incomplete, such as 141 if its reader went away, or 102 if memory ran out.
 
-An option that's given twice is refused, even with the same value.
+`--step` and `--from` are never rounded. One that isn't a whole number of millimeters, such as
+0.3048 for a foot, is refused. So is an option that's given twice, even with the same value.
 
 ## The files
 Positions and depths are in meters, speeds in m/s, and times are round trips in ms. Depth 0 is the
@@ -217,6 +218,7 @@ Other whole runs check that:
   one of the recorded values. The other cells, the warnings and the tops are as they are without it.
 - SEG-Y that stops at any byte of two traces, or at the edges of the file's headers, exits with 2
   unless it stops between traces.
+- The output's first depth and step are exactly `--from` and `--step`, or else the run is refused.
 - `--boundaries` replaces a file of generated bytes just if it's empty or begins with the heading.
 
 Examples and damaged input cover:

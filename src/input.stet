@@ -1,5 +1,6 @@
 // Reads the tables and numbers that people write, and checks their ranges.
 import csv
+import decimal
 import ./units { Coordinate, Depth, Distance, GridSpeed, Position, Time, depth_per_mm }
 
 // A mistake in the input, in words for whoever wrote it.
@@ -64,9 +65,12 @@ pub fn read_distance(name: Str, text: Str) -> Distance {
 
 pub fn read_depth(name: Str, text: Str) -> Depth { read_distance(name, text) * depth_per_mm }
 
-// Whether this number of meters is read without being rounded.
+// Whether this number of meters is read without being rounded. It goes by the digits, since a float
+// would lose those that are far from the point.
 pub fn is_whole_mm(text: Str) -> Bool {
-  scaled(text, 1e3) is some(mm) and text.trim().to_float() == F64(mm) / 1e3
+  number = decimal.split(text.trim()) else return false
+  (_, last_place) = number.significant()
+  last_place >= -3
 }
 
 pub fn read_speed(text: Str) -> GridSpeed {

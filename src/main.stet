@@ -60,6 +60,8 @@ fn Options.axis(self) -> DepthAxis {
   step = input.read_depth("--step", @step)
   limit = input.read_depth("--to", @to)
   if step == 0 { fail mistake("--step must be at least 0.001 m") }
+  @refuse_to_round("--step", @step, segy_output.step_rule)
+  @refuse_to_round("--from", @from, segy_output.from_rule)
   if limit < first { fail mistake("--to is above --from") }
 
   count = (limit - first) / step + 1
@@ -71,6 +73,13 @@ fn Options.axis(self) -> DepthAxis {
   }
 
   DepthAxis { first, step, limit }
+}
+
+// A depth is read to the nearest millimeter, so only an option's text can show a finer part.
+fn Options.refuse_to_round(self, name: Str, meters: Str, segy_rule: Str) {
+  if input.is_whole_mm(meters) { return }
+  if @output_form is :segy { fail mistake(segy_rule) }
+  fail mistake("{name} must be a whole number of millimeters")
 }
 
 fn Options.marker(self) -> Marker? { empty.read_marker(try @empty) }
@@ -124,9 +133,6 @@ fn check_segy_output(options: Options, axis: DepthAxis) -> segy_output.Axis? {
     fail mistake("--boundaries would mix its table into the SEG-Y on standard output")
   }
 
-  // The axis has been rounded to 1 mm, so only the options' text can show a finer part.
-  if not input.is_whole_mm(options.step) { fail mistake(segy_output.step_rule) }
-  if not input.is_whole_mm(options.from) { fail mistake(segy_output.from_rule) }
   segy_output.check_axis(axis)
 }
 

@@ -61,3 +61,9 @@ cmp traces.csv in.csv
 refused 'would overwrite' --boundaries out traces.csv > out
 refused 'would overwrite' --boundaries err traces.csv > out
 refused 'the disk is full' traces.csv > /dev/full
+
+# The table can't go into the pipe that the traces come from, which would then never end.
+code=0
+cat traces.csv | timeout 20 "$PROGRAM" --grid grid.csv --step 25 --to 125 --boundaries /dev/stdin \
+  > out 2> err || code=$?
+[ "$code" = 2 ] && [ ! -s out ] || { echo "--boundaries /dev/stdin: exit $code" >&2; exit 1; }

@@ -52,7 +52,7 @@ above each top are scaled so that it comes out at the well's depth, and that fad
 through that top, and `crosses` names the layer whose top it crosses above in the grid, if any.
 An existing file is only replaced if it's empty or begins with that heading, even through a link.
 Any other is refused and left untouched, as is one that can't be read, or that's an input or a
-redirected stream. The table can also go to a terminal, a device or a pipe.
+redirected stream. The table can also go to a terminal, a device, or any pipe but standard input's.
 
 NOTES.md has the finer rules. One core converts about 17,000 traces of 1,000 samples a second.
 Memory doesn't grow with the number of traces, and takes 15 to 20 bytes for each sample of one.
@@ -225,7 +225,8 @@ Examples and damaged input cover:
 - Reading the options and the files, and the messages for their mistakes.
 - That `--boundaries` is saved whole or not at all, and never over a named input or a redirected
   stream.
-- That `--boundaries` never shares a file or a pipe with SEG-Y output.
+- That `--boundaries` never shares a file or a pipe with SEG-Y output, or a pipe with standard
+  input.
 
 ## What's checked as it runs
 The ranges of all numbers are checked as they're read. With more than a million wells, each adjusted

@@ -300,9 +300,15 @@ fn refuse_to_overwrite(options: Options, out: cli.File) {
     }
   }
 
-  // A terminal or a pipe can be shared, but saving over a redirected file would lose traces or
-  // warnings.
-  if io.stat(out.path())?.kind == :file
+  // While the table held this pipe open, the input could never end.
+  kind = io.stat(out.path())?.kind
+  if kind == :pipe and io.is_same_file("/dev/stdin", out.path()) {
+    fail mistake("--boundaries would write into standard input's pipe")
+  }
+
+  // A terminal or any other pipe can be shared, but saving over a redirected file would lose traces
+  // or warnings.
+  if kind == :file
       and (io.is_same_file("/dev/stdin", out.path())
         or io.is_same_file("/dev/stdout", out.path())
         or io.is_same_file("/dev/stderr", out.path())) {

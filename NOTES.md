@@ -1,11 +1,5 @@
 # Notes
 
-## Open question
-- What should become of a recorded value that equals `--empty`'s number, as silence does with
-  `--empty 0`? The ticket doesn't say. Left alone, it would load as "no data", which breaks rule 4.
-  So it's moved by the tiny amount that README.md gives, with no warning. Would you rather have a
-  warning, or let such a value pass for empty?
-
 ## Rules that must always hold
 1. A later echo always maps to a greater depth, whatever the grid and the wells say.
 2. An echo's depth is half the way that sound travels in that time, at each layer's own speed. A
@@ -27,6 +21,8 @@
 12. With `--empty`, no sample in the output is a NaN or a blank cell.
 13. `--boundaries` never replaces a file that holds anything but an earlier table.
 14. The output's first depth and step are exactly those that I asked for, or else the run is refused.
+15. A recorded value that equals `--empty`'s number is moved as README.md says, with no warning,
+    since muted samples would set one off on nearly every run with `--empty 0`.
 
 ## Other rules
 - The grid's tops are in echo time, and a layer reaches from its own top to the next layer's.

@@ -1,5 +1,9 @@
 # Reviews
 
+Since these were written, the first review's bug and its points 2 and 6 have been fixed, as have the
+second's points 1 and 2. The first's point 7 is now a rule in NOTES.md. The owner has chosen to
+leave the others as they are.
+
 ## 2027-01-07, after `--empty` was added
 One small bug, a hang. No depth or sample disagreed with the rules in README.md and NOTES.md.
 

@@ -40,8 +40,9 @@ may have been cut off. A cut that falls just after a line feed can't be seen.
 
 **`--grid`** is CSV with the columns `x,y,layer,top_ms,speed`. Every x that appears must be paired
 with every y, and each such node has a row for every layer. Layers go downward in the order that
-they first appear. The first has its top at 0, and the last has no bottom. Where a layer thins to
-nothing, give it the same top as the next. Tops that cross each other get a warning.
+they first appear, and each reaches from its own top, which is an echo time, to the next layer's.
+The first has its top at 0, and the last has no bottom. Where a layer thins to nothing, give it the
+same top as the next. Tops that cross each other get a warning.
 
 **`--wells`** is CSV with the columns `well,x,y,layer,top_m`, for any of the layers. The speeds
 above each top are scaled so that it comes out at the well's depth, and that fades to nothing at
@@ -49,7 +50,7 @@ above each top are scaled so that it comes out at the well's depth, and that fad
 
 **`--boundaries FILE`** saves each layer's top under each trace, as CSV with the columns
 `trace,x,y,layer,top_ms,top_m,speed,recorded,crosses`. `recorded` says whether the trace passes
-through that top, and `crosses` names the layer whose top it crosses above in the grid, if any.
+through that top, and `crosses` names the layer whose top it crosses the most in the grid, if any.
 An existing file is only replaced if it's empty or begins with that heading, even through a link.
 Any other is refused and left untouched, as is one that can't be read, or that's an input or a
 redirected stream. The table can also go to a terminal, a device, or any pipe but standard input's.

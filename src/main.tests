@@ -22,6 +22,18 @@ const wedge = """
   100,0,shale,12,2000
   """
 
+// The same, but the shale's top rises to 0 ms at x = 0, so it's above the chalk's wherever x < 50.
+// This grid gets a warning before any trace is read.
+const crossed_wedge = """
+  x,y,layer,top_ms,speed
+  0,0,clay,0,2000
+  0,0,chalk,8,4000
+  0,0,shale,0,2000
+  100,0,clay,0,2000
+  100,0,chalk,4,4000
+  100,0,shale,12,2000
+  """
+
 const convert = "--grid wedge.csv --step 4 --to 24"
 
 // Each sample is its own time, so the output shows the time that each depth came from.
@@ -32,6 +44,13 @@ const flat = "x,y,layer,top_ms,speed\n0,0,rock,0,2000\n"
 
 fn with_tool(scene: fn()) {
   scenarios.run(main, autostart: false, files: [("wedge.csv", wedge), ("flat.csv", flat)], scene)
+}
+
+// Writes a generated grid and its wells, and returns the options that use them.
+fn write_field(field: Field) -> Text {
+  write_file("grid.csv", field.ground.text())
+  write_file("wells.csv", field.wells_text())
+  "--grid grid.csv --wells wells.csv --radius {field.radius}"
 }
 
 fn refusal(message: Str) -> CommandResult {
@@ -65,7 +84,7 @@ test "the output can begin below the surface" with scenarios {
 
 test "crossed tops are reported, and the layer between them thins to nothing" with scenarios {
   with_tool(() => {
-    write_file("wedge.csv", wedge.replace("0,0,shale,8,", "0,0,shale,0,"))
+    write_file("wedge.csv", crossed_wedge)
     input = ramp("a,25,0") + ramp("b,10,0") + ramp("touching,50,0")
     expect run_command(convert, input: input) == CommandResult {
       exit_code: 1,
@@ -126,7 +145,7 @@ test "a well moves the traces near it, and a top that it can't fit is reported" 
 
 test "--boundaries lists the tops under each trace" with scenarios {
   with_tool(() => {
-    write_file("wedge.csv", wedge.replace("0,0,shale,8,", "0,0,shale,0,"))
+    write_file("wedge.csv", crossed_wedge)
     input = ramp("a,25,0") + "b,1e2,0.5,2,4,1,1,1\n"
     expect run_command("{convert} --boundaries tops.csv", input: input)
       == run_command(convert, input: input)
@@ -248,7 +267,7 @@ test "a file that's filled during the run is left alone" with scenarios {
 
 test "a --boundaries is refused before even the grid's warnings are printed" with scenarios {
   with_tool(() => {
-    write_file("wedge.csv", wedge.replace("0,0,shale,8,", "0,0,shale,0,"))
+    write_file("wedge.csv", crossed_wedge)
     expect run_command("{convert} --boundaries flat.csv") == not_a_table("flat.csv")
     expect run_command("{convert} --boundaries wedge.csv")
       == refusal("--boundaries would overwrite wedge.csv")
@@ -587,13 +606,11 @@ test "a whole run agrees with the slow model" (
   marker: i8?,
 ) with scenarios {
   with_tool(() => {
-    write_file("grid.csv", field.ground.text())
-    write_file("wells.csv", field.wells_text())
+    field_options = write_field(field)
     meters = F64(step) / 4.0
     places = List.filled_by(shots.size, i => Place { name: "t{i}", spot: shots[i].spot })
     outcome = run_command(
-      "--grid grid.csv --wells wells.csv --radius {field.radius} --boundaries tops.csv "
-        + "--from 0.5 --step {meters} --to 60{empty_option(marker)}",
+      "{field_options} --boundaries tops.csv --from 0.5 --step {meters} --to 60{empty_option(marker)}",
       input: List.filled_by(shots.size, i => shots[i].line("t{i}")).join("\n")
         + if has_last_line_feed { "\n" } else { "" },
     )
@@ -651,13 +668,8 @@ test "each sample between two filled depths counts toward one, or else there's a
   }
 
   with_tool(() => {
-    write_file("grid.csv", field.ground.text())
-    write_file("wells.csv", field.wells_text())
-    outcome = run_command(
-      "--grid grid.csv --wells wells.csv --radius {field.radius} "
-        + "--step {F64(step) / 4.0} --to {step * 10}",
-      input: input,
-    )
+    field_options = write_field(field)
+    outcome = run_command("{field_options} --step {F64(step) / 4.0} --to {step * 10}", input: input)
 
     lines = outcome.stdout.lines()
     expect lines.size == 1 + count
@@ -719,7 +731,7 @@ test "a bad SEG-Y trace stops the run, and is named by its number" with scenario
 
 test "a SEG-Y file is refused before anything is printed or saved" with scenarios {
   with_tool(() => {
-    write_file("wedge.csv", wedge.replace("0,0,shale,8,", "0,0,shale,0,"))
+    write_file("wedge.csv", crossed_wedge)
     input = file_header(4, 2) + trace_header(sampled(2)) + big_endian([1, 2], 4)
     expect run_command(
       "{convert} --in segy --out {each("text", "segy")} --boundaries {each("tops.csv", "/dev/stdout")}",
@@ -889,11 +901,9 @@ test "a survey whose positions are missed comes out right, or else there's a war
     input += samples_in(8, shot.strengths)
   }
 
-  command = "--grid grid.csv --wells wells.csv --radius {field.radius} --step 1 --to 60 "
-    + "--in segy --out segy"
   with_tool(() => {
-    write_file("grid.csv", field.ground.text())
-    write_file("wells.csv", field.wells_text())
+    field_options = write_field(field)
+    command = "{field_options} --step 1 --to 60 --in segy --out segy"
     missed = run_binary("{command} --xy-bytes 73,77", input)
     expect missed.stdout == run_binary(command, input).stdout
       or (missed.exit_code == 1 and missed.stderr.contains("--xy-bytes"))
@@ -1058,10 +1068,8 @@ test "a survey gives the same samples, warnings and tops in each form, and keeps
   }
 
   with_tool(() => {
-    write_file("grid.csv", field.ground.text())
-    write_file("wells.csv", field.wells_text())
-    command = "--grid grid.csv --wells wells.csv --radius {field.radius} --from 1 --step {step_mm}e-3 --to 60"
-      + empty_option(marker)
+    field_options = write_field(field)
+    command = "{field_options} --from 1 --step {step_mm}e-3 --to 60{empty_option(marker)}"
     on_text = run_command("{command} --boundaries text.csv", input: text)
     lines = on_text.stdout.lines()
     expect lines.size == shots.size
@@ -1154,7 +1162,7 @@ test "a bad --empty is refused before anything is printed or saved" with scenari
   )
 
   with_tool(() => {
-    write_file("wedge.csv", wedge.replace("0,0,shale,8,", "0,0,shale,0,"))
+    write_file("wedge.csv", crossed_wedge)
     expect run_command("{convert} --boundaries tops.csv --empty={number} {forms}", input: input)
       == refusal("--empty must be a number that fits a 32-bit float, not \"{number}\"")
     expect read_file("tops.csv") is none
@@ -1193,12 +1201,10 @@ test "--empty's number is at just the empty depths, and all else is as it is wit
 ) with scenarios {
   var rng = random.new(seed)
   input = shots.map(shot => shot.line("t") + "\n").join("")
-  command =
-    "--grid grid.csv --wells wells.csv --radius {field.radius} --step {F64(step) / 4.0} --to 60"
 
   with_tool(() => {
-    write_file("grid.csv", field.ground.text())
-    write_file("wells.csv", field.wells_text())
+    field_options = write_field(field)
+    command = "{field_options} --step {F64(step) / 4.0} --to 60"
     plain = run_command("{command} --boundaries plain.csv", input: input)
     plain_lines = plain.stdout.lines()
     number = rng.choice(plain_lines.flat_map(filled_cells)) else -999.25

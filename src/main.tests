@@ -7,8 +7,9 @@ import server/scenarios {
 }
 import ./model { Bed, Field, Place, Shot, layer_count, mm }
 import ./segy_model {
-  big_endian, file_header, floats, numbered, placed, sampled, samples_in, text_header, trace_header,
-  with_entries,
+  big_endian, file_header, floats, numbered, placed, sample_format, sampled, samples_in,
+  text_header, trace_header, with_entries, output_header, output_entries, file_sampled, file_step,
+  length_unit, further_headers, position_unit, time_scalar,
 }
 
 // A fast wedge of chalk, which thins to nothing at x = 0.
@@ -718,7 +719,7 @@ test "a bad SEG-Y trace stops the run, and is named by its number" with scenario
 
     input = file_header(2, 2)
     for (unit, first, last) in [(0, 65_536, 2), (0, 3, 4), (3, 1, 2)] {
-      input += trace_header(sampled(2) + [(89, 90, unit)]) + big_endian([first, last], 4)
+      input += trace_header(sampled(2) + position_unit(unit)) + big_endian([first, last], 4)
     }
 
     write_file("in.sgy", input)
@@ -747,7 +748,7 @@ fn places_to_stop(size: Int) -> List<Int> {
 }
 
 test "wherever SEG-Y stops, it's only taken as whole between traces" with scenarios {
-  whole = file_header(3, 2, [(3501, 3501, 1), (3505, 3506, 1)])
+  whole = file_header(3, 2, further_headers(1))
     + text_header("((MORE))")
     + trace_header()
     + big_endian([1, 2], 2)
@@ -787,8 +788,8 @@ test "--xy-bytes says where the position is" with scenarios {
     )
 
     both = placed(100, 0) + sampled(4) + [(77, 80, 3)]
-    input = file_header(3, 4, [(3255, 3256, 1)])
-      + trace_header(both + numbered(7, 1) + [(73, 76, 50), (89, 90, 1)])
+    input = file_header(3, 4, length_unit(1))
+      + trace_header(both + numbered(7, 1) + position_unit(1) + [(73, 76, 50)])
       + big_endian([0, 256, 512, 768], 2)
       + trace_header(both + numbered(7, 2))
       + big_endian([0, 8, 16, 24], 2)
@@ -827,7 +828,7 @@ fn no_positions_warning(count: Int) -> Text {
 
 test "SEG-Y with no positions at the bytes that are read gets a warning" with scenarios {
   command = "--grid grid.csv --step 4 --to 8 --in segy"
-  input = file_header(3, 0, [(3217, 3218, 0)])
+  input = file_header(3, 0, file_step(0))
     + trace_header(numbered(1, 1) + sampled(3, 8000))
     + big_endian([2, 4, 6], 2)
     + trace_header(numbered(1, 2) + sampled(3, 8000) + [(73, 76, 100)])
@@ -929,28 +930,18 @@ fn lettered(size: Int, letter_a: u8, offset: Int, entries: [segy_model.Entry]) -
 test "SEG-Y output keeps the input's headers" with scenarios {
   file = with_entries(
     text_header("C 1 SURVEY") + lettered(400, 'a', 0, []) + text_header("((MORE))"),
-    [(3501, 3504, 0x0100_0000), (3505, 3506, 1)],
+    further_headers(1) + [(3502, 3504, 0)],
   )
-  both = [(89, 90, 1), (215, 216, 1)]
+  both = position_unit(1) + time_scalar(1)
   first = lettered(240, 'A', 1, numbered(1, 1) + placed(10, 3, 1) + both)
   second = lettered(240, 'A', 2, numbered(1, 2) + placed(20, 3, 1) + both)
 
-  input = with_entries(file, [
-    (3217, 3218, 8000),
-    (3221, 3222, 4),
-    (3225, 3226, 8),
-    (3255, 3256, 0),
-  ])
+  input = with_entries(file, file_sampled(8, 4, 8000) + length_unit(0))
     + with_entries(first, sampled(4, 8000, 0))
     + big_endian([0, 8, 12, 8], 1)
     + with_entries(second, sampled(2, 20_000, 4))
     + big_endian([32, 52], 1)
-  stdout = with_entries(file, [
-    (3217, 3218, 6000),
-    (3221, 3222, 3),
-    (3225, 3226, 5),
-    (3255, 3256, 1),
-  ])
+  stdout = with_entries(file, output_entries(count: 3, step_mm: 6000))
     + with_entries(first, sampled(3, 6000, 8))
     + floats([8.0, 11.0, 10.0])
     + with_entries(second, sampled(3, 6000, 8))
@@ -969,7 +960,7 @@ test "SEG-Y output has only whole traces if the input is cut off or bad" with sc
       + trace_header(numbered(1, 1) + sampled(3, 8000))
       + floats([2.0, 3.0, 2.0])
       + trace_header(numbered(1, 2) + sampled(3, 8000))
-    stdout = file_header(5, 2, [(3217, 3218, 6000), (3255, 3256, 1)])
+    stdout = output_header(count: 2, step_mm: 6000)
       + trace_header(numbered(1, 1) + sampled(2, 6000))
       + floats([2.0, 2.75])
 
@@ -1017,7 +1008,7 @@ test "depths that SEG-Y's headers can't describe are refused" with scenarios {
 test "SEG-Y's count, step and start may each be 32,767" with scenarios {
   with_tool(() => {
     input = file_header(5, 1) + trace_header() + floats([2.0])
-    stdout = file_header(5, 32_767, [(3217, 3218, 32_767), (3255, 3256, 1)])
+    stdout = output_header(count: 32_767, step_mm: 32_767)
       + trace_header(sampled(32_767, 32_767, 32_767))
       + big_endian([0x7fc0_0000], 4).repeat(32_767)
     expect run_binary("{to_segy} --from 32767 --step 32.767 --to 1106420", input)
@@ -1050,9 +1041,8 @@ test "a survey gives the same samples, warnings and tops in each form, and keeps
   further = rng.below(3)
   (step_mm, count) = (125 * step, 59_000 / (125 * step) + 1)
 
-  file =
-    with_entries(noise(edit rng, 3600 + 3200 * further), [(3501, 3501, 1), (3505, 3506, further)])
-  var text = "", input = with_entries(file, [(3225, 3226, format), (3255, 3256, 0)])
+  file = with_entries(noise(edit rng, 3600 + 3200 * further), further_headers(further))
+  var text = "", input = with_entries(file, sample_format(format) + length_unit(0))
   var headers = List<List<u8>>()
   for i, shot in shots {
     header = with_entries(
@@ -1060,7 +1050,8 @@ test "a survey gives the same samples, warnings and tops in each form, and keeps
       numbered(-4, i)
         + placed(10 * shot.spot.x, 10 * shot.spot.y, -10)
         + sampled(shot.strengths.size, 1000 * shot.step_ms, shot.start_ms)
-        + [(89, 90, 1), (215, 216, -1)],
+        + position_unit(1)
+        + time_scalar(-1),
     )
     text += shot.line("-4:{i}") + "\n"
     input += header + samples_in(format, shot.strengths)
@@ -1083,12 +1074,7 @@ test "a survey gives the same samples, warnings and tops in each form, and keeps
     expect run_command("{command} --in segy --boundaries in.csv", input: input)
       == CommandResult { exit_code, stdout: on_text.stdout, stderr }
 
-    var stdout = with_entries(file, [
-      (3217, 3218, step_mm),
-      (3221, 3222, count),
-      (3225, 3226, 5),
-      (3255, 3256, 1),
-    ])
+    var stdout = with_entries(file, output_entries(count, step_mm))
     for i, header in headers {
       stdout += with_entries(header, sampled(count, step_mm, 1)) + as_segy_samples(lines[i])
     }
@@ -1136,12 +1122,12 @@ test "--empty fills the depths above, below and wholly outside a recording" with
 
 test "--empty fills the empty depths of SEG-Y, in either form of output" with scenarios {
   command = "{from_segy} --step 2.048 --to 5 --empty 9999"
-  input = file_header(3, 2, [(3217, 3218, 2048)])
+  input = file_header(3, 2, file_step(2048))
     + trace_header(numbered(12, 34) + sampled(3, 1024, 1))
     + big_endian([2, 2, 2], 2)
     + trace_header(numbered(12, 35) + sampled(2))
     + big_endian([3, 8], 2)
-  stdout = file_header(5, 3, [(3217, 3218, 2048), (3255, 3256, 1)])
+  stdout = output_header(count: 3, step_mm: 2048)
     + trace_header(numbered(12, 34) + sampled(3, 2048))
     + floats([9999.0, 2.0, 9999.0])
     + trace_header(numbered(12, 35) + sampled(3, 2048))
@@ -1185,7 +1171,7 @@ test "a recorded value never passes for empty, even one between two samples" wit
     expect on_text == CommandResult { stdout: "{line}\n" }
     expect run_command("{from_segy} {options}", input: input) == on_text
     expect run_binary("{to_segy} {options}", input) == BinaryResult {
-      stdout: file_header(5, 4, [(3217, 3218, 4000), (3255, 3256, 1)])
+      stdout: output_header(count: 4, step_mm: 4000)
         + trace_header(sampled(4, 4000))
         + as_segy_samples(line),
     }

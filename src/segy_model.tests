@@ -41,8 +41,31 @@ pub fn text_header(words: Str) -> List<u8> { words.pad_end(3200).into_bytes() }
 // The file's step is 8 ms, unless an entry gives another.
 pub fn file_header(format: Int, count: Int, entries: [Entry] = []) -> List<u8> {
   blank = text_header("C 1 SURVEY") + List.filled(400, u8(0))
-  with_entries(blank, [(3217, 3218, 8000), (3221, 3222, count), (3225, 3226, format)] + entries)
+  with_entries(blank, file_sampled(format, count, 8000) + entries)
 }
+
+// What a `file_header` with no other entries becomes in the output.
+pub fn output_header(count: Int, step_mm: Int) -> List<u8> {
+  file_header(0, 0, output_entries(count, step_mm))
+}
+
+// The fields of the file's header that the output rewrites. It has IEEE floats, and is in meters.
+pub fn output_entries(count: Int, step_mm: Int) -> List<Entry> {
+  file_sampled(5, count, step_mm) + length_unit(1)
+}
+
+pub fn file_sampled(format: Int, count: Int, step: Int) -> List<Entry> {
+  sample_format(format) + [(3221, 3222, count)] + file_step(step)
+}
+
+pub fn sample_format(code: Int) -> List<Entry> { [(3225, 3226, code)] }
+
+pub fn file_step(step: Int) -> List<Entry> { [(3217, 3218, step)] }
+
+pub fn length_unit(code: Int) -> List<Entry> { [(3255, 3256, code)] }
+
+// Only revision 1 can have further headers.
+pub fn further_headers(count: Int) -> List<Entry> { [(3501, 3501, 1), (3505, 3506, count)] }
 
 pub fn trace_header(entries: [Entry] = []) -> List<u8> {
   with_entries(List.filled(240, u8(0)), entries)
@@ -59,3 +82,7 @@ pub fn placed(x: Int, y: Int, scalar: Int = 0) -> List<Entry> {
 pub fn sampled(count: Int, step: Int = 0, start: Int = 0) -> List<Entry> {
   [(115, 116, count), (117, 118, step), (109, 110, start)]
 }
+
+pub fn position_unit(code: Int) -> List<Entry> { [(89, 90, code)] }
+
+pub fn time_scalar(scalar: Int) -> List<Entry> { [(215, 216, scalar)] }

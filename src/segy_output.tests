@@ -1,4 +1,4 @@
-import ./segy_model { big_endian, sampled, with_entries }
+import ./segy_model { big_endian, output_entries, sampled, with_entries }
 
 // 8 m, 10.5 m and 13 m.
 const three_depths = DepthAxis {
@@ -11,12 +11,8 @@ fn any_bytes(size: Int) -> List<u8> { List.filled_by(size, i => u8(255 - i % 251
 
 test "the file's headers change in four fields" {
   headers = any_bytes(each(3600, 6800))
-  expect file_headers(headers, three_depths) == with_entries(headers, [
-    (3217, 3218, 2500),
-    (3221, 3222, 3),
-    (3225, 3226, 5),
-    (3255, 3256, 1),
-  ])
+  expect file_headers(headers, three_depths)
+    == with_entries(headers, output_entries(count: 3, step_mm: 2500))
 }
 
 test "a trace's header changes in three fields, and an empty depth is NaN" {

@@ -7,13 +7,13 @@ import server/scenarios {
 }
 import ./model { Bed, Field, Place, Shot, layer_count, mm }
 import ./segy_model {
-  big_endian, file_header, floats, numbered, placed, sample_format, sampled, samples_in,
-  text_header, trace_header, with_entries, output_header, output_entries, file_sampled, file_step,
-  length_unit, further_headers, position_unit, time_scalar,
+  big_endian, file_header, file_sampled, file_step, floats, further_headers, length_unit, numbered,
+  output_entries, output_header, placed, position_unit, sample_format, sampled, samples_in,
+  text_header, time_scalar, trace_header, with_entries,
 }
 
 // A fast wedge of chalk, which thins to nothing at x = 0.
-const wedge = """
+pub const wedge = """
   x,y,layer,top_ms,speed
   0,0,clay,0,2000
   0,0,chalk,8,4000
@@ -25,7 +25,7 @@ const wedge = """
 
 // The same, but the shale's top rises to 0 ms at x = 0, so it's above the chalk's wherever x < 50.
 // This grid gets a warning before any trace is read.
-const crossed_wedge = """
+pub const crossed_wedge = """
   x,y,layer,top_ms,speed
   0,0,clay,0,2000
   0,0,chalk,8,4000
@@ -35,27 +35,64 @@ const crossed_wedge = """
   100,0,shale,12,2000
   """
 
-const convert = "--grid wedge.csv --step 4 --to 24"
-
-// Each sample is its own time, so the output shows the time that each depth came from.
-fn ramp(header: Str) -> Text { "{header},0,4,0,4,8,12,16\n" }
-
 // An echo goes 1 m deeper each ms.
-const flat = "x,y,layer,top_ms,speed\n0,0,rock,0,2000\n"
+pub const flat = "x,y,layer,top_ms,speed\n0,0,rock,0,2000\n"
+pub const convert = "--grid wedge.csv --step 4 --to 24"
+pub const from_segy = "--grid flat.csv --in segy"
+pub const to_segy = "{from_segy} --out segy"
+pub const one_trace = "a,0,0,0,4,1,2,3\n"
 
-fn with_tool(scene: fn()) {
+pub type QuarterMeters = Int where 1 <= it <= 200
+
+// Like a CommandResult, for output that isn't text.
+pub data BinaryResult { exit_code: Int = 0, stdout: List<u8> = [], stderr: Text = "" }
+
+pub fn with_tool(scene: fn()) {
   scenarios.run(main, autostart: false, files: [("wedge.csv", wedge), ("flat.csv", flat)], scene)
 }
 
 // Writes a generated grid and its wells, and returns the options that use them.
-fn write_field(field: Field) -> Text {
+pub fn write_field(field: Field) -> Text {
   write_file("grid.csv", field.ground.text())
   write_file("wells.csv", field.wells_text())
   "--grid grid.csv --wells wells.csv --radius {field.radius}"
 }
 
-fn refusal(message: Str) -> CommandResult {
+pub fn run_binary(arguments: Str, input: [u8]) -> BinaryResult {
+  process = start_command(arguments, piped_input: input)
+  exit_code = process.wait_for_exit(1m) else panic("the tool didn't end")
+  BinaryResult { exit_code, stdout: process.stdout_bytes(), stderr: process.stderr() }
+}
+
+// Each sample is its own time, so the output shows the time that each depth came from.
+pub fn ramp(header: Str) -> Text { "{header},0,4,0,4,8,12,16\n" }
+
+pub fn empty_option(marker: i8?) -> Text { marker.map(number => " --empty {number}") else "" }
+
+pub fn filled_cells(line: Str) -> List<F64> {
+  line.split(',').list()[5..].filter_map(cell => cell.to_float())
+}
+
+// The samples in a line of text output, as SEG-Y has to hold them.
+pub fn as_segy_samples(line: Str) -> List<u8> {
+  line.split(',').list()[5..].flat_map(cell => {
+    if cell == "" { return big_endian([0x7fc0_0000], 4) }
+    floats([cell.to_f32() else panic("a cell is empty or a number")])
+  })
+}
+
+pub fn refusal(message: Str) -> CommandResult {
   CommandResult { exit_code: 2, stderr: "time2depth: {message}\n" }
+}
+
+pub fn coarse_warning(traces: Str, first: Str) -> Text {
+  "time2depth: warning: echoes may have been lost between the output's depths in {traces}, "
+    + "starting with {first}, so use a smaller --step\n"
+}
+
+pub fn no_positions_warning(count: Int) -> Text {
+  "time2depth: warning: all {count} traces are at (0, 0), so x and y may be at other bytes of "
+    + "their headers, which --xy-bytes can name\n"
 }
 
 test "each trace is stretched through the layers at its own position" with scenarios {
@@ -191,7 +228,6 @@ const older_table = "{heading}\nz,5,5,rock,0,0,1800,yes,\n"
 
 // This command saves `one_table` for `one_trace`.
 const save_tops = "--grid flat.csv --step 4 --to 8 --boundaries"
-const one_trace = "a,0,0,0,4,1,2,3\n"
 const one_table = "{heading}\na,0,0,rock,0,0,2000,yes,\n"
 
 fn not_a_table(name: Str) -> CommandResult {
@@ -361,11 +397,6 @@ test "blanks after the last line feed, and a grid without one, get no warning" w
     expect run_command("--grid flat.csv --step 4 --to 8", input: "a,0,0,0,4,1,2,3\r\n  ")
       == CommandResult { stdout: "a,0,0,0,4,1,2,3\n" }
   })
-}
-
-fn coarse_warning(traces: Str, first: Str) -> Text {
-  "time2depth: warning: echoes may have been lost between the output's depths in {traces}, "
-    + "starting with {first}, so use a smaller --step\n"
 }
 
 test "a step that can pass over an echo gets a warning" with scenarios {
@@ -595,10 +626,6 @@ fn sorted_warnings(warnings: [Text]) -> List<Text> {
   warnings.map(warning => "time2depth: warning: {warning}").sorted()
 }
 
-type QuarterMeters = Int where 1 <= it <= 200
-
-fn empty_option(marker: i8?) -> Text { marker.map(number => " --empty {number}") else "" }
-
 test "a whole run agrees with the slow model" (
   field: Field,
   shots: List<Shot>,
@@ -650,10 +677,6 @@ test "a whole run agrees with the slow model" (
 
 type SampleCount = Int where 3 <= it <= 12
 
-fn filled_cells(line: Str) -> List<F64> {
-  line.split(',').list()[5..].filter_map(cell => cell.to_float())
-}
-
 // This only looks at what comes out, so it can't share a mistake with the rule for the warning.
 test "each sample between two filled depths counts toward one, or else there's a warning" (
   field: Field,
@@ -683,8 +706,6 @@ test "each sample between two filled depths counts toward one, or else there's a
     }
   })
 }
-
-const from_segy = "--grid flat.csv --in segy"
 
 test "SEG-Y traces may differ, and come out as text" with scenarios {
   // Revision 0 has no further headers, whatever their count says.
@@ -821,11 +842,6 @@ test "--xy-bytes takes two places from 1 to 237, and needs --in segy" with scena
   })
 }
 
-fn no_positions_warning(count: Int) -> Text {
-  "time2depth: warning: all {count} traces are at (0, 0), so x and y may be at other bytes of "
-    + "their headers, which --xy-bytes can name\n"
-}
-
 test "SEG-Y with no positions at the bytes that are read gets a warning" with scenarios {
   command = "--grid grid.csv --step 4 --to 8 --in segy"
   input = file_header(3, 0, file_step(0))
@@ -909,17 +925,6 @@ test "a survey whose positions are missed comes out right, or else there's a war
     expect missed.stdout == run_binary(command, input).stdout
       or (missed.exit_code == 1 and missed.stderr.contains("--xy-bytes"))
   })
-}
-
-const to_segy = "{from_segy} --out segy"
-
-// Like a CommandResult, for output that isn't text.
-data BinaryResult { exit_code: Int = 0, stdout: List<u8> = [], stderr: Text = "" }
-
-fn run_binary(arguments: Str, input: [u8]) -> BinaryResult {
-  process = start_command(arguments, piped_input: input)
-  exit_code = process.wait_for_exit(1m) else panic("the tool didn't end")
-  BinaryResult { exit_code, stdout: process.stdout_bytes(), stderr: process.stderr() }
 }
 
 // Fills a header with letters, so that a byte that's lost or moved shows.
@@ -1018,14 +1023,6 @@ test "SEG-Y's count, step and start may each be 32,767" with scenarios {
 
 fn noise(edit rng: random.Rng, size: Int) -> List<u8> {
   List.filled_by(size, _ => u8(rng.below(256)))
-}
-
-// The samples in a line of text output, as SEG-Y has to hold them.
-fn as_segy_samples(line: Str) -> List<u8> {
-  line.split(',').list()[5..].flat_map(cell => {
-    if cell == "" { return big_endian([0x7fc0_0000], 4) }
-    floats([cell.to_f32() else panic("a cell is empty or a number")])
-  })
 }
 
 // Runs on text are compared with the slow model above, so this ties SEG-Y to it too.

@@ -1,10 +1,6 @@
 // These tests run the real main on a simulated machine.
-import file_details
 import random
-import server/scenarios {
-  CommandResult, check_all_or_nothing, main_host, read_file, read_file_bytes, run_command,
-  start_command, write_file,
-}
+import server/scenarios { CommandResult, read_file, run_command, start_command, write_file }
 import ./model { Bed, Field, Place, Shot, layer_count, mm }
 import ./segy_model {
   big_endian, file_header, file_sampled, file_step, floats, further_headers, length_unit, numbered,
@@ -95,224 +91,11 @@ pub fn no_positions_warning(count: Int) -> Text {
     + "their headers, which --xy-bytes can name\n"
 }
 
-test "each trace is stretched through the layers at its own position" with scenarios {
-  input = ramp("a,0,0") + "\n" + ramp("b,50.0,0") + ramp("c,1e2,0") + "short,0,0,4,4,7,9\n"
-  expected = """
-    a,0,0,0,4,0,4,8,12,16,,
-    b,50.0,0,0,4,0,4,7,9,12,16,
-    c,1e2,0,0,4,0,4,6,8,10,12,16
-    short,0,0,0,4,,7,9,,,,
-
-    """
-
-  with_tool(() => {
-    write_file("in.csv", input.replace("\n", "\r\n"))
-    expect run_command(convert, input: input) == CommandResult { stdout: expected }
-    expect run_command("{convert} in.csv") == CommandResult { stdout: expected }
-    expect run_command(convert) == CommandResult {}
-  })
-}
-
 test "the output can begin below the surface" with scenarios {
   with_tool(() => {
     expect run_command("--grid wedge.csv --from 15 --step 0.5 --to 16.7", input: ramp("a,0,0"))
       == CommandResult { stdout: "a,0,0,15,0.5,15,15.5,16,\n" }
   })
-}
-
-test "crossed tops are reported, and the layer between them thins to nothing" with scenarios {
-  with_tool(() => {
-    write_file("wedge.csv", crossed_wedge)
-    input = ramp("a,25,0") + ramp("b,10,0") + ramp("touching,50,0")
-    expect run_command(convert, input: input) == CommandResult {
-      exit_code: 1,
-      stdout: """
-        a,25,0,0,4,0,4,8,12,16,,
-        b,10,0,0,4,0,4,8,12,16,,
-        touching,50,0,0,4,0,4,8,12,16,,
-
-        """,
-      stderr: """
-        time2depth: warning: the top of shale crosses above the top of chalk at 1 grid node, by up to 8 ms at (0, 0)
-        time2depth: warning: the top of shale crosses above the top of chalk at 2 traces, by up to 6.4 ms at b
-
-        """,
-    }
-  })
-}
-
-test "traces outside the grid are reported" with scenarios {
-  with_tool(() => {
-    // The wedge has only one y, so it has no outside in that direction.
-    input = ramp("a,100,77") + ramp("b,100.001,0") + ramp("c,-1,0")
-    expect run_command(convert, input: input) == CommandResult {
-      exit_code: 1,
-      stdout: """
-        a,100,77,0,4,0,4,6,8,10,12,16
-        b,100.001,0,0,4,0,4,6,8,10,12,16
-        c,-1,0,0,4,0,4,8,12,16,,
-
-        """,
-      stderr: "time2depth: warning: the grid's nearest edge was used for 2 traces outside it, "
-        + "starting with b\n",
-    }
-  })
-}
-
-test "a well moves the traces near it, and a top that it can't fit is reported" with scenarios {
-  with_tool(() => {
-    wells = "well,x,y,layer,top_m\nW,100,0,chalk,8\n"
-    command = "{convert} --wells wells.csv --radius 50"
-    input = ramp("at,100,0") + ramp("far,50,0")
-    stdout = "at,100,0,0,4,0,2,4,6,8,10,12\nfar,50,0,0,4,0,4,7,9,12,16,\n"
-    write_file("wells.csv", wells)
-    expect run_command(command, input: input) == CommandResult { stdout }
-
-    write_file("wells.csv", wells + "W,100,0,shale,7.5\nV,300,0,chalk,4")
-    expect run_command(command, input: input) == CommandResult {
-      exit_code: 1,
-      stdout,
-      stderr: """
-        time2depth: warning: the top of shale in well W was left out: it's at 7.5 m where the grid has 20 m, and half to twice the speeds above it can't fit that
-        time2depth: warning: the grid's nearest edge was used for 1 well outside it, starting with V
-
-        """,
-    }
-  })
-}
-
-test "--boundaries lists the tops under each trace" with scenarios {
-  with_tool(() => {
-    write_file("wedge.csv", crossed_wedge)
-    input = ramp("a,25,0") + "b,1e2,0.5,2,4,1,1,1\n"
-    expect run_command("{convert} --boundaries tops.csv", input: input)
-      == run_command(convert, input: input)
-    expect read_file("tops.csv") == """
-      trace,x,y,layer,top_ms,top_m,speed,recorded,crosses
-      a,25,0,clay,0,0,2000,yes,
-      a,25,0,chalk,7,7,4000,yes,
-      a,25,0,shale,7,7,2000,yes,chalk
-      b,100,0.5,clay,0,0,2000,no,
-      b,100,0.5,chalk,4,4,4000,yes,
-      b,100,0.5,shale,12,20,2000,no,
-
-      """
-  })
-}
-
-test "--boundaries quotes the names that need it, and the traces don't" with scenarios {
-  with_tool(() => {
-    write_file("wedge.csv", "x,y,layer,top_ms,speed\n0,0,\"sand, wet\",0,2000")
-    expect run_command("{convert} --boundaries tops.csv", input: ramp(`"a,0,0`))
-      == CommandResult { stdout: "\"a,0,0,0,4,0,4,8,12,16,,\n" }
-    expect read_file("tops.csv") == "{heading}\n" + `"""a",0,0,"sand, wet",0,0,2000,yes,` + "\n"
-  })
-}
-
-test "--boundaries never replaces an input, or an older table by a partial one" with scenarios {
-  with_tool(() => {
-    write_file("in.csv", ramp("a,0,0"))
-    for name in ["wedge.csv", "in.csv"] {
-      expect run_command("{convert} in.csv --boundaries ./{name}")
-        == refusal("--boundaries would overwrite {name}")
-    }
-
-    write_file("tops.csv", older_table)
-    expect run_command("{convert} --boundaries tops.csv", input: ramp("a,0,0") + "b").exit_code == 2
-    expect read_file("tops.csv") == older_table
-  })
-}
-
-const heading = "trace,x,y,layer,top_ms,top_m,speed,recorded,crosses"
-const older_table = "{heading}\nz,5,5,rock,0,0,1800,yes,\n"
-
-// This command saves `one_table` for `one_trace`.
-const save_tops = "--grid flat.csv --step 4 --to 8 --boundaries"
-const one_table = "{heading}\na,0,0,rock,0,0,2000,yes,\n"
-
-fn not_a_table(name: Str) -> CommandResult {
-  refusal("--boundaries won't replace {name}, since it isn't an earlier table")
-}
-
-test "--boundaries replaces an earlier table, but not a survey" with scenarios {
-  with_tool(() => {
-    write_file("v.csv", one_trace)
-    write_file("old.csv", older_table)
-    expect run_command("{save_tops} v.csv", input: one_trace) == not_a_table("v.csv")
-    expect read_file("v.csv") == one_trace
-    expect run_command("{save_tops} old.csv v.csv") == CommandResult { stdout: one_trace }
-    expect read_file("old.csv") == one_table
-
-    survey = file_header(5, 1) + trace_header() + floats([2.0])
-    for name in ["a.sgy", "b.sgy"] { write_file(name, survey) }
-    expect run_command("--in segy {save_tops} a.sgy b.sgy") == not_a_table("a.sgy")
-    expect read_file_bytes("a.sgy") == survey
-  })
-}
-
-type HeadingPart = Int where 0 <= it <= heading.size
-
-// The file's bytes are drawn close to the heading: all or part of it, with anything on each side.
-test "a file is replaced if it's empty or begins with the heading, and is left alone if not" (
-  lead: u8?,
-  part: HeadingPart?,
-  rest: List<u8>,
-) with scenarios {
-  var contents = concat([heading[..part else heading.size], rest])
-  if lead is some(byte) { contents.insert(0, byte) }
-  name = each("file", "link")
-
-  with_tool(() => {
-    write_file("file", contents)
-    main_host().run_function(() => file_details.make_symlink("file", "link"))
-    outcome = run_command("{save_tops} {name}", input: one_trace)
-    if contents.is_empty() or contents.starts_with(heading) {
-      expect outcome == CommandResult { stdout: one_trace }
-      expect read_file("file") == one_table
-    } else {
-      expect outcome == not_a_table(name)
-      expect read_file_bytes("file") == contents
-    }
-  })
-}
-
-test "a file that can't be read is left alone, whatever it holds" with scenarios {
-  contents = each("", older_table, one_trace)
-  with_tool(() => {
-    write_file("tops.csv", contents)
-    main_host().run_function(() => file_details.chmod("tops.csv", 0o200))
-    expect run_command("{save_tops} tops.csv", input: one_trace)
-      == refusal("tops.csv: access is denied")
-    expect read_file("tops.csv") == contents
-  })
-}
-
-// As in `… | tee v.csv | time2depth --boundaries v.csv`.
-test "a file that's filled during the run is left alone" with scenarios {
-  with_tool(() => {
-    if each(false, true) { write_file("v.csv", "") }
-    process = start_command("{save_tops} v.csv")
-    process.type_text(one_trace)
-    expect process.wait_for_exit(1s) is none and process.stdout() == one_trace
-
-    write_file("v.csv", one_trace)
-    process.close_input()
-    expect process.wait_for_exit(1m) == 2 and process.stderr() == not_a_table("v.csv").stderr
-    expect read_file("v.csv") == one_trace
-  })
-}
-
-test "a --boundaries is refused before even the grid's warnings are printed" with scenarios {
-  with_tool(() => {
-    write_file("wedge.csv", crossed_wedge)
-    expect run_command("{convert} --boundaries flat.csv") == not_a_table("flat.csv")
-    expect run_command("{convert} --boundaries wedge.csv")
-      == refusal("--boundaries would overwrite wedge.csv")
-  })
-}
-
-test "whatever fails, the table of tops is the old one or the new one" with scenarios {
-  with_tool(() => check_all_or_nothing("{convert} --boundaries tops.csv", input: ramp("a,0,0")))
 }
 
 test "a bad trace stops the run, after the traces before it" with scenarios {

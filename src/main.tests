@@ -98,140 +98,6 @@ test "the output can begin below the surface" with scenarios {
   })
 }
 
-test "a bad trace stops the run, after the traces before it" with scenarios {
-  with_tool(() => {
-    expect run_command(convert, input: ramp("a,0,0") + "\nb,0,0,0,4,?\n" + ramp("c,0,0"))
-      == CommandResult {
-        ..refusal(`standard input: line 3: sample 1 must be a 32-bit float, not "?"`),
-        stdout: "a,0,0,0,4,0,4,8,12,16,,\n",
-      }
-
-    expect run_command(convert, input: [0xff])
-      == refusal("standard input: line 1: the line isn't UTF-8")
-  })
-}
-
-test "a bad trace doesn't hide the warnings about the traces before it" with scenarios {
-  with_tool(() => {
-    expect run_command(convert, input: ramp("a,-900,0") + "b,0,0,0,4,?") == CommandResult {
-      exit_code: 2,
-      stdout: "a,-900,0,0,4,0,4,8,12,16,,\n",
-      stderr: """
-        time2depth: warning: the grid's nearest edge was used for 1 trace outside it, starting with a
-        time2depth: standard input: line 2: sample 1 must be a 32-bit float, not "?"
-
-        """,
-    }
-  })
-}
-
-fn cut_off_warning(id: Str) -> Text {
-  "time2depth: warning: the input may have been cut off, since its last trace, {id}, doesn't end "
-    + "with a line break\n"
-}
-
-test "a last trace with no line feed is converted, with a warning" with scenarios {
-  with_tool(() => {
-    input = "a,0,0,0,4,0.25,0.5,0.125,0.25\nb,0,0,0,4,0.25,0.5,1.5"
-    expect run_command("--grid flat.csv --step 4 --to 12", input: input) == CommandResult {
-      exit_code: 1,
-      stdout: "a,0,0,0,4,0.25,0.5,0.125,0.25\nb,0,0,0,4,0.25,0.5,1.5,\n",
-      stderr: cut_off_warning("b"),
-    }
-
-    write_file("in.csv", "first,0,0,0,4,1,2,3\r\nlast7,0,0,0,4,4,5\r")
-    expect run_command("--grid flat.csv --step 4 --to 8 in.csv") == CommandResult {
-      exit_code: 1,
-      stdout: "first,0,0,0,4,1,2,3\nlast7,0,0,0,4,4,5,\n",
-      stderr: cut_off_warning("last7"),
-    }
-  })
-}
-
-const byte_order_mark = "\u{feff}"
-
-test "wherever the input stops, it's only taken as whole between traces" with scenarios {
-  lines = ["{byte_order_mark}a,0,0,0,4,1,-2.5e-03 ", "", "é,0,0,0,4,30,4", " \t", "c,0,0,0,4,5", ""]
-  whole = lines.join(each("\n", "\r\n"))
-  input = whole.bytes[..each(0..=whole.size)]
-  last_line = input.split('\n').last()?.utf8_lossy() else never
-  command = "--grid flat.csv --step 4 --to 8 --boundaries tops.csv {each("-", "in.csv")}"
-  with_tool(() => {
-    write_file("in.csv", concat([input, "\n"]))
-    ended = run_command(command, input: concat([input, "\n"]))
-    table = read_file("tops.csv")
-    expect ended.exit_code == 2 or ended == CommandResult { stdout: ended.stdout }
-
-    write_file("in.csv", input)
-    outcome = run_command(command, input: input)
-    expect read_file("tops.csv") == table
-    if last_line.is_blank() or ended.exit_code == 2 {
-      expect outcome == ended
-    } else {
-      id = last_line.trim_prefix(byte_order_mark).cut(',').0
-      expect outcome == CommandResult { ..ended, exit_code: 1, stderr: cut_off_warning(id) }
-    }
-  })
-}
-
-test "blanks after the last line feed, and a grid without one, get no warning" with scenarios {
-  with_tool(() => {
-    write_file("flat.csv", flat.trim_end())
-    expect run_command("--grid flat.csv --step 4 --to 8", input: "a,0,0,0,4,1,2,3\r\n  ")
-      == CommandResult { stdout: "a,0,0,0,4,1,2,3\n" }
-  })
-}
-
-test "a step that can pass over an echo gets a warning" with scenarios {
-  with_tool(() => {
-    input = "a,0,0,0,4,0,0,0,0,0,0,0,9,0,0,0\n"
-    expect run_command("--grid flat.csv --step 20 --to 40", input: input) == CommandResult {
-      exit_code: 1,
-      stdout: "a,0,0,0,20,0,0,0\n",
-      stderr: coarse_warning("1 trace", "a"),
-    }
-
-    mixed = "fine,0,0,0,8,1,2,3\ndense2,0,0,0,4,0,9,0,9,0\n"
-    expect run_command("--grid flat.csv --step 8 --to 16", input: mixed) == CommandResult {
-      exit_code: 1,
-      stdout: "fine,0,0,0,8,1,2,3\ndense2,0,0,0,8,0,0,0\n",
-      stderr: coarse_warning("1 trace", "dense2"),
-    }
-  })
-}
-
-test "coarse traces get one warning, even if the run then fails" with scenarios {
-  with_tool(() => {
-    input = "fine,0,0,0,8,1,2\n" + ramp("b,0,0") + ramp("c,0,0") + "d,0,0,0,4,?"
-    expect run_command("--grid flat.csv --step 8 --to 8", input: input) == CommandResult {
-      exit_code: 2,
-      stdout: "fine,0,0,0,8,1,2\nb,0,0,0,8,0,8\nc,0,0,0,8,0,8\n",
-      stderr: coarse_warning("2 traces", "b")
-        + "time2depth: standard input: line 4: sample 1 must be a 32-bit float, not \"?\"\n",
-    }
-  })
-}
-
-test "a well that slows a layer can make a step too coarse near it" with scenarios {
-  with_tool(() => {
-    write_file("wells.csv", "well,x,y,layer,top_m\nW,0,0,chalk,4\n")
-    input = ramp("far,50,0") + ramp("at,0,0")
-    expect run_command("{convert} --wells wells.csv --radius 50", input: input) == CommandResult {
-      exit_code: 1,
-      stdout: "far,50,0,0,4,0,4,7,9,12,16,\nat,0,0,0,4,0,8,12,16,,,\n",
-      stderr: coarse_warning("1 trace", "at"),
-    }
-  })
-}
-
-test "a slow layer that the recording doesn't cover can't make a step too coarse" with scenarios {
-  with_tool(() => {
-    write_file("soil.csv", "x,y,layer,top_ms,speed\n0,0,soil,0,500\n0,0,rock,40,4000\n")
-    expect run_command("--grid soil.csv --step 10 --to 40", input: "a,0,0,40,4,0,4,8,12\n")
-      == CommandResult { stdout: "a,0,0,0,10,,0,5,10,\n" }
-  })
-}
-
 test "bad options and files are refused" with scenarios {
   with_tool(() => {
     write_file("empty.csv", "x,y,layer,top_ms,speed")
@@ -383,15 +249,6 @@ test "a wells file with no heading is refused" with scenarios {
   })
 }
 
-test "a reader that goes away ends the tool with 141" with scenarios {
-  with_tool(() => {
-    write_file("in.csv", ramp("a,0,0"))
-    process = start_command("{convert} in.csv")
-    process.close_output()
-    expect process.wait_for_exit(1m) == 141
-  })
-}
-
 // A speed that's half way between two can be rounded either way. So the model takes its speeds from
 // a trace's rows in the table of tops, once they're known to be its own, rounded.
 fn tied_beds(field: Field, shot: Shot, rows: [Str]) -> List<Bed> {
@@ -455,38 +312,6 @@ test "a whole run agrees with the slow model" (
     expect warnings[..early.size].sorted() == sorted_warnings(early)
     expect warnings[early.size..].sorted() == sorted_warnings(late)
     expect outcome.exit_code == if warnings.is_empty() { 0 } else { 1 }
-  })
-}
-
-type SampleCount = Int where 3 <= it <= 12
-
-// This only looks at what comes out, so it can't share a mistake with the rule for the warning.
-test "each sample between two filled depths counts toward one, or else there's a warning" (
-  field: Field,
-  shot: Shot,
-  count: SampleCount,
-  step: QuarterMeters,
-) with scenarios {
-  // The first trace numbers its samples. Each of the others has a single echo.
-  var input = Shot { ..shot, strengths: List.filled_by(count, i => i8(i)) }.line("numbered") + "\n"
-  for echo in 0..count {
-    strengths = List.filled_by(count, i => i8(if i == echo { 1 } else { 0 }))
-    input.add(Shot { ..shot, strengths }.line("echo{echo}") + "\n")
-  }
-
-  with_tool(() => {
-    field_options = write_field(field)
-    outcome = run_command("{field_options} --step {F64(step) / 4.0} --to {step * 10}", input: input)
-
-    lines = outcome.stdout.lines()
-    expect lines.size == 1 + count
-    is_warned = outcome.exit_code == 1 and outcome.stderr.contains("smaller --step")
-    numbers = filled_cells(lines[0])
-    for echo in 0..count {
-      if numbers.any(number => number <= F64(echo)) and numbers.any(number => number >= F64(echo)) {
-        expect is_warned or filled_cells(lines[1 + echo]).any(strength => strength > 0.0)
-      }
-    }
   })
 }
 

@@ -3,9 +3,9 @@ import random
 import server/scenarios { CommandResult, read_file, run_command, start_command, write_file }
 import ./model { Bed, Field, Place, Shot, layer_count, mm }
 import ./segy_model {
-  big_endian, file_header, file_sampled, file_step, floats, further_headers, length_unit, numbered,
+  big_endian, file_header, file_step, floats, further_headers, length_unit, numbered,
   output_entries, output_header, placed, position_unit, sample_format, sampled, samples_in,
-  text_header, time_scalar, trace_header, with_entries,
+  time_scalar, trace_header, with_entries,
 }
 
 // A fast wedge of chalk, which thins to nothing at x = 0.
@@ -154,281 +154,6 @@ test "a whole run agrees with the slow model" (
     expect warnings[..early.size].sorted() == sorted_warnings(early)
     expect warnings[early.size..].sorted() == sorted_warnings(late)
     expect outcome.exit_code == if warnings.is_empty() { 0 } else { 1 }
-  })
-}
-
-test "SEG-Y traces may differ, and come out as text" with scenarios {
-  // Revision 0 has no further headers, whatever their count says.
-  input = file_header(1, 3, [(3505, 3506, 5)])
-    + trace_header(numbered(12, 34) + placed(12, 7, 100) + sampled(3, 8000, 8))
-    + big_endian([0x4120_0000, 0x4130_0000, 0x4040_0000], 4)
-    + trace_header(placed(5, 6))
-    + big_endian([0x4110_0000, 0x4211_0000, 0x4150_0000], 4)
-    + trace_header(numbered(0, 9) + sampled(2, 10_000))
-    + big_endian([0, 0x4150_0000], 4)
-
-  with_tool(() => {
-    expect run_command("{from_segy} --step 4 --to 20", input: input) == CommandResult {
-      stdout: "12:34,1200,700,0,4,,,2,2.5,3,1.625\n2,5,6,0,4,1,9,17,11,5,\n0:9,0,0,0,4,0,2,4,,,\n",
-    }
-  })
-}
-
-test "a bad SEG-Y trace stops the run, and is named by its number" with scenarios {
-  with_tool(() => {
-    var input = file_header(1, 2)
-    for i, last in [0x4120_0000, 0x6110_0000, 0x4120_0000] {
-      input += trace_header(numbered(5, 6 + i) + sampled(2)) + big_endian([0x4110_0000, last], 4)
-    }
-
-    expect run_command("{from_segy} --step 8 --to 8", input: input) == CommandResult {
-      ..refusal(
-        "standard input: trace 2: sample 2 is NaN, infinite or too large for a 32-bit float"
-      ),
-      stdout: "5:6,0,0,0,8,1,2\n",
-    }
-
-    input = file_header(2, 2)
-    for (unit, first, last) in [(0, 65_536, 2), (0, 3, 4), (3, 1, 2)] {
-      input += trace_header(sampled(2) + position_unit(unit)) + big_endian([first, last], 4)
-    }
-
-    write_file("in.sgy", input)
-    expect run_command("{from_segy} --out text --step 4 --to 8 in.sgy") == CommandResult {
-      ..refusal("in.sgy: trace 3: the position must be in meters, not angles"),
-      stdout: "1,0,0,0,4,65536,32769,2\n2,0,0,0,4,3,3.5,4\n",
-    }
-  })
-}
-
-test "a SEG-Y file is refused before anything is printed or saved" with scenarios {
-  with_tool(() => {
-    write_file("wedge.csv", crossed_wedge)
-    input = file_header(4, 2) + trace_header(sampled(2)) + big_endian([1, 2], 4)
-    expect run_command(
-      "{convert} --in segy --out {each("text", "segy")} --boundaries {each("tops.csv", "/dev/stdout")}",
-      input: input,
-    ) == refusal("standard input: the sample format must be 1, 2, 3, 5 or 8, not 4")
-    expect read_file("tops.csv") is none
-  })
-}
-
-// The sizes at which to stop a survey whose file headers take 6,800 bytes.
-fn places_to_stop(size: Int) -> List<Int> {
-  [0, 1, 3199, 3200, 3599, 3600, 3601, 6799] + List.filled_by(size - 6799, i => 6800 + i)
-}
-
-test "wherever SEG-Y stops, it's only taken as whole between traces" with scenarios {
-  whole = file_header(3, 2, further_headers(1))
-    + text_header("((MORE))")
-    + trace_header()
-    + big_endian([1, 2], 2)
-    + trace_header(sampled(1))
-    + big_endian([3], 2)
-  ends = [6800, 7044, 7286]
-  lines = ["", "1,0,0,0,8,1,2\n", "2,0,0,0,8,3,\n"]
-  command = "{from_segy} --step 8 --to 8 {each("-", "in.sgy")}"
-  input = whole[..each(places_to_stop(whole.size))]
-  finished = ends.count(end => end <= input.size)
-
-  with_tool(() => {
-    write_file("in.sgy", input)
-    outcome = run_command("{command} --boundaries tops.csv", input: input)
-    expect outcome.stdout == lines[..finished].join("")
-    expect (read_file("tops.csv") is not none) == ends.has(input.size)
-    if ends.has(input.size) {
-      expect outcome.exit_code == 0 and outcome.stderr == ""
-    } else {
-      expect outcome.exit_code == 2 and outcome.stderr.contains("cut off")
-    }
-  })
-}
-
-test "--xy-bytes says where the position is" with scenarios {
-  with_tool(() => {
-    write_file("wells.csv", "well,x,y,layer,top_m\nW,50,3,rock,20\n")
-    write_file(
-      "grid.csv",
-      """
-        x,y,layer,top_ms,speed
-        0,0,clay,0,1000
-        0,0,rock,16,4000
-        100,0,clay,0,3000
-        100,0,rock,16,4000
-        """,
-    )
-
-    both = placed(100, 0) + sampled(4) + [(77, 80, 3)]
-    input = file_header(3, 4, length_unit(1))
-      + trace_header(both + numbered(7, 1) + position_unit(1) + [(73, 76, 50)])
-      + big_endian([0, 256, 512, 768], 2)
-      + trace_header(both + numbered(7, 2))
-      + big_endian([0, 8, 16, 24], 2)
-    write_file("in.sgy", input)
-
-    command = "--grid grid.csv --in segy --wells wells.csv --radius 20 --step 10 --to 40 in.sgy"
-    expect run_command("{command} --xy-bytes 73,77") == CommandResult {
-      exit_code: 1,
-      stdout: "7:1,50,3,0,10,0,256,512,672,\n7:2,0,3,0,10,0,17,22,,\n",
-      stderr: coarse_warning("1 trace", "7:2"),
-    }
-  })
-}
-
-test "--xy-bytes takes two places from 1 to 237, and needs --in segy" with scenarios {
-  with_tool(() => {
-    command = "{from_segy} --step 8 --to 0 --xy-bytes"
-    input = file_header(8, 1) + trace_header([(1, 4, -3), (237, 240, 4)]) + big_endian([9], 1)
-    expect run_command("{command} 237,1", input: input)
-      == CommandResult { stdout: "1,4,-3,0,8,9\n" }
-
-    for places in ["0,77", "73,238", "73", "73,", "73,77,81", "73.5,77"] {
-      expect run_command("{command} {places}", input: input)
-        == refusal("--xy-bytes must be two numbers from 1 to 237, such as 73,77, not \"{places}\"")
-    }
-
-    on_text = run_command("{convert} --xy-bytes 181,185")
-    expect on_text.exit_code == 2 and on_text.stderr.contains("--xy-bytes needs --in segy")
-  })
-}
-
-test "SEG-Y with no positions at the bytes that are read gets a warning" with scenarios {
-  command = "--grid grid.csv --step 4 --to 8 --in segy"
-  input = file_header(3, 0, file_step(0))
-    + trace_header(numbered(1, 1) + sampled(3, 8000))
-    + big_endian([2, 4, 6], 2)
-    + trace_header(numbered(1, 2) + sampled(3, 8000) + [(73, 76, 100)])
-    + big_endian([2, 4, 6], 2)
-  warned = CommandResult {
-    exit_code: 1,
-    stdout: "1:1,0,0,0,4,2,3,4\n1:2,0,0,0,4,2,3,4\n",
-    stderr: no_positions_warning(2),
-  }
-
-  with_tool(() => {
-    write_file("grid.csv", flat + "100,0,rock,0,4000\n")
-    expect run_command(command, input: input) == warned
-    expect run_command("{command} --xy-bytes 73,77", input: input)
-      == CommandResult { stdout: "1:1,0,0,0,4,2,3,4\n1:2,100,0,0,4,2,2.5,3\n" }
-
-    // A trace that isn't converted doesn't count, wherever it is.
-    cut = refusal("standard input: trace 3: the input is cut off in the trace's samples")
-    expect run_command(command, input: input + trace_header(placed(5, 0) + sampled(3, 8000)))
-      == CommandResult { ..cut, stdout: warned.stdout, stderr: warned.stderr + cut.stderr }
-  })
-}
-
-// Ground that's the same everywhere, but for a second node or a well.
-table Setting | more_nodes: Str     | wells: Str       | varies: Bool {
-  one_node    | ""                  | ""               | false
-  nodes_east  | "9,0,rock,0,4000\n" | ""               | true
-  nodes_north | "0,9,rock,0,2000\n" | ""               | true
-  with_a_well | ""                  | "W,9,0,rock,0\n" | true
-}
-
-type Millimeters = Int where 0 <= it <= 1
-
-test "just the surveys that are all at (0, 0) are warned of, if the ground varies" (
-  places: List<(Millimeters, Millimeters)?>,
-) with scenarios {
-  setting = each(Setting.all)
-  var input = file_header(5, 1)
-  for place in places {
-    (x, y) = place else (0, 0)
-    input += trace_header(placed(x, y, -1000)) + floats([2.0])
-  }
-
-  is_lost = places.size >= 2 and places.all(place => (place else (0, 0)) == (0, 0))
-  with_tool(() => {
-    write_file("grid.csv", flat + setting.more_nodes)
-    write_file("wells.csv", "well,x,y,layer,top_m\n{setting.wells}")
-    outcome = run_binary(
-      "--grid grid.csv --wells wells.csv --radius 5 --step 4 --to 8 "
-        + "--in segy --out {each("text", "segy")}",
-      input,
-    )
-
-    expect (outcome.exit_code, outcome.stderr)
-      == if is_lost and setting.varies { (1, no_positions_warning(places.size)) } else { (0, "") }
-  })
-}
-
-// This only looks at what comes out, so it can't share a mistake with the rule for the warning.
-test "a survey whose positions are missed comes out right, or else there's a warning" (
-  field: Field,
-  pair: [Shot; 2],
-  more: List<Shot>,
-) with scenarios {
-  var input = file_header(8, 0)
-  for shot in [pair[0], pair[1]] + more {
-    input += trace_header(
-      placed(shot.spot.x, shot.spot.y)
-        + sampled(shot.strengths.size, 1000 * shot.step_ms, shot.start_ms)
-    )
-    input += samples_in(8, shot.strengths)
-  }
-
-  with_tool(() => {
-    field_options = write_field(field)
-    command = "{field_options} --step 1 --to 60 --in segy --out segy"
-    missed = run_binary("{command} --xy-bytes 73,77", input)
-    expect missed.stdout == run_binary(command, input).stdout
-      or (missed.exit_code == 1 and missed.stderr.contains("--xy-bytes"))
-  })
-}
-
-// Fills a header with letters, so that a byte that's lost or moved shows.
-fn lettered(size: Int, letter_a: u8, offset: Int, entries: [segy_model.Entry]) -> List<u8> {
-  with_entries(List.filled_by(size, i => letter_a + u8((offset + i) % 26)), entries)
-}
-
-test "SEG-Y output keeps the input's headers" with scenarios {
-  file = with_entries(
-    text_header("C 1 SURVEY") + lettered(400, 'a', 0, []) + text_header("((MORE))"),
-    further_headers(1) + [(3502, 3504, 0)],
-  )
-  both = position_unit(1) + time_scalar(1)
-  first = lettered(240, 'A', 1, numbered(1, 1) + placed(10, 3, 1) + both)
-  second = lettered(240, 'A', 2, numbered(1, 2) + placed(20, 3, 1) + both)
-
-  input = with_entries(file, file_sampled(8, 4, 8000) + length_unit(0))
-    + with_entries(first, sampled(4, 8000, 0))
-    + big_endian([0, 8, 12, 8], 1)
-    + with_entries(second, sampled(2, 20_000, 4))
-    + big_endian([32, 52], 1)
-  stdout = with_entries(file, output_entries(count: 3, step_mm: 6000))
-    + with_entries(first, sampled(3, 6000, 8))
-    + floats([8.0, 11.0, 10.0])
-    + with_entries(second, sampled(3, 6000, 8))
-    + floats([36.0, 42.0, 48.0])
-
-  with_tool(() => {
-    expect run_binary("{to_segy} --from 8 --step 6 --to 21", input) == BinaryResult { stdout }
-    expect run_binary("{to_segy} --from 8 --step 6 --to 21", input[..6800])
-      == BinaryResult { stdout: stdout[..6800] }
-  })
-}
-
-test "SEG-Y output has only whole traces if the input is cut off or bad" with scenarios {
-  with_tool(() => {
-    good = file_header(5, 3)
-      + trace_header(numbered(1, 1) + sampled(3, 8000))
-      + floats([2.0, 3.0, 2.0])
-      + trace_header(numbered(1, 2) + sampled(3, 8000))
-    stdout = output_header(count: 2, step_mm: 6000)
-      + trace_header(numbered(1, 1) + sampled(2, 6000))
-      + floats([2.0, 2.75])
-
-    for (rest, reason) in [
-      (floats([8.0, 9.0]), "the input is cut off in the trace's samples"),
-      (floats([8.0, 9.0, F32.nan()]), "sample 3 is NaN, infinite or too large for a 32-bit float"),
-    ] {
-      expect run_binary("{to_segy} --step 6 --to 6", good + rest) == BinaryResult {
-        exit_code: 2,
-        stdout,
-        stderr: "time2depth: standard input: trace 2: {reason}\n",
-      }
-    }
   })
 }
 

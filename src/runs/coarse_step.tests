@@ -4,7 +4,6 @@ import ../main {
   QuarterMeters, coarse_warning, convert, filled_cells, ramp, with_tool, write_field,
 }
 import ../model { Field, Shot }
-import ../segy_model { numbered }
 
 type SampleCount = Int where 3 <= it <= 12
 

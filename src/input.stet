@@ -80,17 +80,3 @@ pub fn read_speed(text: Str) -> GridSpeed {
 
 // Reads a decimal number, as the nearest count of a unit that's `scale` times smaller.
 fn scaled(text: Str, scale: F64) -> Int? { ((try text.trim().to_float()) * scale).round().to_int() }
-
-test "numbers are rounded to the unit, and may have spaces or an exponent" {
-  expect read_position(" -12.3456", "6.5e6 ") == Position { x: -12_346, y: 6_500_000_000 }
-  expect read_time("t", "0.0625") == 62_500
-  expect read_time("t", "200000") == units.max_time
-}
-
-test "anything else is a mistake" {
-  expect read_time("t", each("", "abc", "nan", "inf", "-1", "200000.001", "1e999")) fails Mistake {
-    ..,
-  }
-
-  expect read_position("0", each("1000000001", "-1e30")) fails Mistake { .. }
-}

@@ -20,6 +20,20 @@ test "a table gives all its rows if its first line names every column, and is re
   }
 }
 
+test "numbers are rounded to the unit, and may have spaces or an exponent" {
+  expect read_position(" -12.3456", "6.5e6 ") == Position { x: -12_346, y: 6_500_000_000 }
+  expect read_time("t", "0.0625") == 62_500
+  expect read_time("t", "200000") == units.max_time
+}
+
+test "anything else is a mistake" {
+  expect read_time("t", each("", "abc", "nan", "inf", "-1", "200000.001", "1e999")) fails Mistake {
+    ..,
+  }
+
+  expect read_position("0", each("1000000001", "-1e30")) fails Mistake { .. }
+}
+
 test "each step that SEG-Y can hold is whole, and a finer one isn't" {
   for mm in 1..=32_767 {
     meters = "{mm / 1000}.{(mm % 1000).zero_pad(3)}"

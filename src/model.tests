@@ -6,6 +6,7 @@
 
 pub const ms = 1_000_000
 pub const mm = 2_000_000_000
+pub const meter = 1000 * mm
 pub const layer_count = 4
 
 // The lines are unevenly spaced. Each cell's area divides 1,000, so a blend at whole meters is a

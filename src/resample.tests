@@ -1,8 +1,6 @@
+import ./model { meter, ms }
 import ./stack { Layer }
 import ./units { depth_per_mm }
-
-const ms = 1_000_000
-const meter = 1000 * depth_per_mm
 
 // An echo goes 1 m deeper each ms for the first 8 ms, and then 2 m.
 fn two_layers() -> Stack {

@@ -1,7 +1,5 @@
-import ./units { depth_per_mm, max_speed, max_time }
-
-const ms = 1_000_000
-const meter = 1000 * depth_per_mm
+import ./model { meter, ms }
+import ./units { max_speed, max_time }
 
 // Each layer is its top in ms and its speed in m/s.
 fn stack_of(layers: [(Int, Int)]) -> Stack {

@@ -1,10 +1,8 @@
 // Whole surveys are generated as text, and compared with the slow model.
 import ./input { Mistake }
-import ./model { Field, Ground, Shot, Spot, layer_count, mm, ms }
+import ./model { Field, Ground, Shot, Spot, layer_count, meter, mm, ms }
 import ./resample { DepthAxis }
 import ./traces
-
-const meter = 1000 * mm
 
 fn position_of(spot: Spot) -> Position { Position { x: spot.x * 1000, y: spot.y * 1000 } }
 

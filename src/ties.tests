@@ -1,4 +1,4 @@
-const meter = 1000 * depth_per_mm
+import ./model { meter }
 
 // At 2,000 m/s, a top's depth in meters is its time in ms.
 fn stack_of(tops: [Int]) -> Stack {

@@ -4,7 +4,9 @@ import ../main {
   BinaryResult, convert, from_segy, one_trace, ramp, refusal, run_binary, to_segy, with_tool,
 }
 import ../model { mm }
-import ../segy_model { big_endian, file_header, floats, output_header, sampled, trace_header }
+import ../segy_model {
+  big_endian, file_header, file_step, floats, output_header, sampled, trace_header,
+}
 
 type Length = Int where 1 <= it <= 4_000_000_000
 type Zeros = Int where 0 <= it <= 30
@@ -112,6 +114,14 @@ test "depths that SEG-Y's headers can't describe are refused" with scenarios {
 
     on_text = run_command("{convert} --out segy", input: ramp("a,0,0"))
     expect on_text.exit_code == 2 and on_text.stderr.contains("--out segy needs --in segy")
+  })
+}
+
+test "a --from that would round to whole meters is still refused for SEG-Y" with scenarios {
+  input = file_header(3, 2, file_step(4096)) + trace_header(sampled(2)) + big_endian([1, 2], 2)
+  with_tool(() => {
+    expect run_command("{to_segy} --from 7.9999 --step 4 --to 16", input: input)
+      == refusal("with --out segy, --from must be a whole number of meters, up to 32,767")
   })
 }
 

@@ -28,6 +28,14 @@ test "bad options and files are refused" with scenarios {
   })
 }
 
+test "a grid that lacks a node is refused" with scenarios {
+  with_tool(() => {
+    write_file("grid.csv", flat + "100,0,rock,0,2000\n0,50,rock,0,2000\n")
+    expect run_command("--grid grid.csv --step 4 --to 8", input: "a,0,0,0,4,1,2\n")
+      == refusal("grid.csv: rock has no row at (100, 50)")
+  })
+}
+
 test "a wells file with no heading is refused" with scenarios {
   with_tool(() => {
     write_file("wells.csv", each("W,100,0,chalk,8\n", ""))

@@ -2,8 +2,8 @@
 import server/scenarios { CommandResult, read_file, run_command, write_file }
 import ../main { convert, crossed_wedge, from_segy, refusal, with_tool }
 import ../segy_model {
-  big_endian, file_header, further_headers, numbered, placed, position_unit, sampled, text_header,
-  trace_header,
+  big_endian, file_header, file_step, further_headers, length_unit, numbered, placed, position_unit,
+  sampled, text_header, trace_header,
 }
 
 // The sizes at which to stop a survey whose file headers take 6,800 bytes.
@@ -64,6 +64,16 @@ test "a SEG-Y file is refused before anything is printed or saved" with scenario
       input: input,
     ) == refusal("standard input: the sample format must be 1, 2, 3, 5 or 8, not 4")
     expect read_file("tops.csv") is none
+  })
+}
+
+test "SEG-Y in feet is refused" with scenarios {
+  input = file_header(3, 2, file_step(4096) + length_unit(2))
+    + trace_header(sampled(2))
+    + big_endian([1, 2], 2)
+  with_tool(() => {
+    expect run_command("{from_segy} --step 4 --to 8", input: input)
+      == refusal("standard input: lengths must be in meters, not feet")
   })
 }
 

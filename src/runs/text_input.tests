@@ -22,6 +22,17 @@ test "a bad trace stops the run, after the traces before it" with scenarios {
   })
 }
 
+test "an empty sample stops the run, and the header before it stays as it was written"
+    with scenarios {
+  with_tool(() => {
+    input = "007, 1.50,-2e1,0,4,1,2\n\nb,0,0,0,4,1,,3\nc,0,0,0,4,1,2\n"
+    expect run_command("--grid flat.csv --step 4 --to 8", input: input) == CommandResult {
+      ..refusal(`standard input: line 3: sample 2 must be a 32-bit float, not ""`),
+      stdout: "007, 1.50,-2e1,0,4,1,2,\n",
+    }
+  })
+}
+
 test "a bad trace doesn't hide the warnings about the traces before it" with scenarios {
   with_tool(() => {
     expect run_command(convert, input: ramp("a,-900,0") + "b,0,0,0,4,?") == CommandResult {

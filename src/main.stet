@@ -192,7 +192,7 @@ fn read_line(edit reader: io.Reader) -> (List<u8>, Bool)? {
 fn convert_traces(
   file: cli.FileOrDash?,
   edit segy_job: SegyJob?,
-  model: Survey,
+  survey: Survey,
   axis: DepthAxis,
   marker: Marker?,
   note: fn(Trace, Grid, Stack) fails io.Error,
@@ -204,10 +204,10 @@ fn convert_traces(
   claim before Stdout.write(line) {
     if not reads_segy {
       last traces.read(_) returned trace
-        and traces.is_in_depth(line, trace, model.stack_at(trace.position), axis, marker)
+        and traces.is_in_depth(line, trace, survey.stack_at(trace.position), axis, marker)
     } else if not writes_segy {
       last segy.Layout.read_trace returned trace
-        and traces.is_in_depth(line, trace, model.stack_at(trace.position), axis, marker)
+        and traces.is_in_depth(line, trace, survey.stack_at(trace.position), axis, marker)
     }
   } except [note]
 
@@ -222,7 +222,7 @@ fn convert_traces(
             bytes,
             header,
             trace.recording,
-            model.stack_at(trace.position),
+            survey.stack_at(trace.position),
             depths,
             marker,
           )
@@ -248,8 +248,8 @@ fn convert_traces(
   } except [note]
 
   segy_axis = segy_job?.output_axis
-  positions_matter = model.can_vary()
-  var tally = Tally.new("trace", model.grid)
+  positions_matter = survey.can_vary()
+  var tally = Tally.new("trace", survey.grid)
   io.with_stdout(print => {
     if segy_axis is some(depths) and segy_job is some(job) {
       print(segy_output.file_headers(job.reader.headers, depths))
@@ -259,7 +259,7 @@ fn convert_traces(
       tally.inspect(trace.position, trace.id)
       if origin is :line_without_feed { tally.note_cut_off(trace.id) }
       if origin is :segy(_) and positions_matter { tally.note_segy_position(trace.position) }
-      stack = model.stack_at(trace.position)
+      stack = survey.stack_at(trace.position)
       (bytes, is_coarse) = if segy_axis is some(depths) and origin is :segy(header) {
         segy_output.in_depth(header, trace.recording, stack, depths, marker)
       } else {
@@ -269,7 +269,7 @@ fn convert_traces(
 
       if is_coarse { tally.note_coarse(trace.id) }
       print(bytes)
-      note(trace, model.grid, stack)
+      note(trace, survey.grid, stack)
     })
   }) catch e {
     warn_of(tally.lines())
@@ -334,17 +334,17 @@ fn run(options: Options) -> Int {
   claim never uses Stdout except [convert_traces, io.save_or_print]
 
   // The warnings about the grid and the wells are all given before the first trace is converted.
-  claim before convert_traces(model: used) { are_given(used.warnings) }
+  claim before convert_traces(survey: used) { are_given(used.warnings) }
 
   // Traces get a marker exactly when --empty is given.
   claim before convert_traces(marker: used) { (used is none) == (options.empty is none) }
 
   axis = options.axis()
   marker = options.marker()
-  model = read_survey(options)
+  survey = read_survey(options)
   var segy_job = open_segy(options, axis)
   if options.boundaries is some(out) { refuse_to_overwrite(options, out) }
-  warn_of(model.warnings)
+  warn_of(survey.warnings)
 
   var about_traces: Size = 0
   if options.boundaries is some(out) {
@@ -353,7 +353,7 @@ fn run(options: Options) -> Int {
       about_traces = convert_traces(
         options.traces,
         edit segy_job,
-        model,
+        survey,
         axis,
         marker,
         (trace, layers, stack) => { add(boundaries.rows(trace, layers, stack)) },
@@ -364,10 +364,10 @@ fn run(options: Options) -> Int {
     })
   } else {
     about_traces =
-      convert_traces(options.traces, edit segy_job, model, axis, marker, (_, _, _) => {})
+      convert_traces(options.traces, edit segy_job, survey, axis, marker, (_, _, _) => {})
   }
 
-  model.warnings.size + about_traces
+  survey.warnings.size + about_traces
 }
 
 fn warn_of(lines: [Text]) {

@@ -14,6 +14,7 @@ import ./segy_input
 import ./segy_output
 import ./stack { Stack }
 import ./survey { Survey }
+import ./text_input
 import ./traces { Trace }
 import ./warnings { Tally }
 import ./wells
@@ -155,36 +156,14 @@ fn each_trace(
     if edit segy_job is some(job) {
       while job.reader.read_trace() is some((trace, header)) { handle(trace, :segy(header)) }
     } else {
-      each_text_trace(file, handle)
+      var reader = text_input.Reader.new(io.reader_or_stdin(file?.path()))
+      while reader.read_trace() is some(line) {
+        handle(line.trace, if line.has_line_feed { :line } else { :line_without_feed })
+      }
     }
   } catch Mistake(e) {
     fail e.in_file(name_of(file))
   }
-}
-
-fn each_text_trace(file: cli.FileOrDash?, handle: fn(Trace, Origin) fails io.Error) {
-  var reader = io.reader_or_stdin(file?.path()), line_number = 0
-  {
-    while read_line(edit reader) is some((bytes, has_line_feed)) {
-      line_number += 1
-      line = bytes.utf8() else fail mistake("the line isn't UTF-8")
-      if not line.is_blank() {
-        handle(traces.read(line), if has_line_feed { :line } else { :line_without_feed })
-      }
-    }
-  } catch Mistake(e) {
-    fail e.on_line(line_number)
-  }
-}
-
-// Returns the next line, and whether it ended with a line feed, which the library doesn't say.
-fn read_line(edit reader: io.Reader) -> (List<u8>, Bool)? {
-  start = reader.position()
-  bytes = try reader.read_line()
-
-  // The reader drops a byte-order mark, which has three bytes, and an LF or a CR LF.
-  dropped = reader.position() - start - bytes.size
-  (bytes, dropped != 0 and dropped != 3)
 }
 
 // Prints each trace in depth, and passes it to `note` with its layers. Returns how many warnings

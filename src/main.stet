@@ -8,8 +8,9 @@ import ./boundaries
 import ./empty { Marker }
 import ./grid { Grid }
 import ./input { Mistake, mistake }
-import ./resample { DepthAxis, max_depths }
-import ./segy { TraceHeader, XyByte, XyBytes }
+import ./options { Options }
+import ./resample { DepthAxis }
+import ./segy { TraceHeader }
 import ./segy_input
 import ./segy_output
 import ./stack { Stack }
@@ -17,89 +18,6 @@ import ./survey { Survey }
 import ./text_input
 import ./traces { Trace }
 import ./warnings { Tally }
-import ./wells
-
-type Form = text | segy
-
-// Stretches seismic traces from echo time to depth, and writes them to standard output.
-// As text, each line of TRACES, or of standard input, is id,x,y,start_ms,step_ms and then the
-// samples. The exit code is 1 if the output is complete but there were warnings, and 2 if it's
-// incomplete.
-// A recorded value that equals --empty's number is moved by a tiny amount, to tell the two apart.
-data Options {
-  traces: cli.FileOrDash?,
-  grid: cli.File,             // the layers, as CSV with the columns x, y, layer, top_ms and speed
-  step: Text,                 // the distance between output samples
-  from: Text = "0",           // the first depth
-  to: Text,                   // the greatest depth
-  wells: cli.File?,           // known depths, as CSV with the columns well, x, y, layer and top_m
-  radius: Text?,              // how far from a well its depths have an effect
-  boundaries: cli.File?,      // where to write the layer tops under each trace, as CSV
-  input_form: Form = :text,   // the form that the traces are read in
-  output_form: Form = :text,  // the form that they're written in
-  xy_bytes: Text?,            // where x and y begin in a SEG-Y trace's header, if not at 181,185
-  empty: Text?,               // what to write for an empty depth, in place of a blank cell or a NaN
-}
-  where (wells is none) == (radius is none), "--wells and --radius go together",
-    xy_bytes is none or input_form is :segy, "--xy-bytes needs --in segy",
-    output_form is :text or input_form is :segy, "--out segy needs --in segy"
-
-Options is cli.Cli {
-  traces as "TRACES"
-  step as "--step METERS"
-  from as "--from METERS"
-  to as "--to METERS"
-  radius as "--radius METERS"
-  input_form as "--in"
-  output_form as "--out"
-  xy_bytes as "--xy-bytes X,Y"
-  empty as "--empty NUMBER"
-}
-
-fn Options.axis(self) -> DepthAxis {
-  first = input.read_depth("--from", @from)
-  step = input.read_depth("--step", @step)
-  limit = input.read_depth("--to", @to)
-  if step == 0 { fail mistake("--step must be at least 0.001 m") }
-  @refuse_to_round("--step", @step, segy_output.step_rule)
-  @refuse_to_round("--from", @from, segy_output.from_rule)
-  if limit < first { fail mistake("--to is above --from") }
-
-  count = (limit - first) / step + 1
-  if count > max_depths {
-    fail mistake(
-      "--from, --to and --step ask for {count.with_commas()} depths, "
-        + "and the limit is {max_depths.with_commas()}"
-    )
-  }
-
-  DepthAxis { first, step, limit }
-}
-
-// A depth is read to the nearest millimeter, so only an option's text can show a finer part.
-fn Options.refuse_to_round(self, name: Str, meters: Str, segy_rule: Str) {
-  if input.is_whole_mm(meters) { return }
-  if @output_form is :segy { fail mistake(segy_rule) }
-  fail mistake("{name} must be a whole number of millimeters")
-}
-
-fn Options.marker(self) -> Marker? { empty.read_marker(try @empty) }
-
-fn read_survey(options: Options) -> Survey {
-  layers = read_grid(options.grid)
-  (some(file), some(meters)) = (options.wells, options.radius) else return Survey.new(layers, [], 0)
-
-  radius = input.read_distance("--radius", meters)
-  if radius == 0 { fail mistake("--radius must be at least 0.001 m") }
-  text = io.read_text(file.path())
-  drilled = wells.read(text, layers.names) catch e { fail e.in_file(file.text()) }
-  Survey.new(layers, drilled, radius)
-}
-
-fn read_grid(file: cli.File) -> Grid {
-  text = io.read_text(file.path())
-  grid.read(text) catch e { fail e.in_file(file.text()) }
-}
 
 fn name_of(file: cli.FileOrDash?) -> Text { file?.file()?.text() else "standard input" }
 
@@ -118,7 +36,7 @@ fn open_segy(options: Options, axis: DepthAxis) -> SegyJob? {
   if options.input_form is :text { return none }
 
   output_axis = check_segy_output(options, axis)
-  xy_bytes = if options.xy_bytes is some(places) { read_xy_bytes(places) } else { XyBytes {} }
+  xy_bytes = options.position_bytes()
   stream = io.reader_or_stdin(options.traces?.path())
   reader = segy_input.Reader.open(stream, xy_bytes) catch Mistake(e) {
     fail e.in_file(name_of(options.traces))
@@ -135,12 +53,6 @@ fn check_segy_output(options: Options, axis: DepthAxis) -> segy_output.Axis? {
   }
 
   segy_output.check_axis(axis)
-}
-
-fn read_xy_bytes(text: Str) -> XyBytes {
-  [some(x), some(y)] = text.split(',').map(place => XyByte.of(try place.trim().to_int()))
-    else fail mistake("--xy-bytes must be two numbers from 1 to 237, such as 73,77, not \"{text}\"")
-  XyBytes { x, y }
 }
 
 // What a trace was read from.
@@ -320,7 +232,7 @@ fn run(options: Options) -> Int {
 
   axis = options.axis()
   marker = options.marker()
-  survey = read_survey(options)
+  survey = options.read_survey()
   var segy_job = open_segy(options, axis)
   if options.boundaries is some(out) { refuse_to_overwrite(options, out) }
   warn_of(survey.warnings)

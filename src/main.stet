@@ -5,6 +5,7 @@ import cli
 import io
 import system
 import ./boundaries
+import ./boundaries_guard
 import ./empty { Marker }
 import ./grid { Grid }
 import ./input { Mistake, mistake }
@@ -35,7 +36,7 @@ fn open_segy(options: Options, axis: DepthAxis) -> SegyJob? {
 
   if options.input_form is :text { return none }
 
-  output_axis = check_segy_output(options, axis)
+  output_axis = if options.output_form is :segy { some(segy_output.check_axis(axis)) } else { none }
   xy_bytes = options.position_bytes()
   stream = io.reader_or_stdin(options.traces?.path())
   reader = segy_input.Reader.open(stream, xy_bytes) catch Mistake(e) {
@@ -43,16 +44,6 @@ fn open_segy(options: Options, axis: DepthAxis) -> SegyJob? {
   }
 
   SegyJob { reader, output_axis }
-}
-
-// Returns none if the output is text.
-fn check_segy_output(options: Options, axis: DepthAxis) -> segy_output.Axis? {
-  if options.output_form is :text { return none }
-  if options.boundaries is some(out) and io.is_same_file("/dev/stdout", out.path()) {
-    fail mistake("--boundaries would mix its table into the SEG-Y on standard output")
-  }
-
-  segy_output.check_axis(axis)
 }
 
 // What a trace was read from.
@@ -184,42 +175,6 @@ spec fn are_given(lines: [Text]) -> Bool {
   }
 }
 
-fn refuse_to_overwrite(options: Options, out: cli.File) {
-  for file in [options.grid, options.wells, options.traces?.file()] {
-    if file is some(named) and io.is_same_file(named.path(), out.path()) {
-      fail mistake("--boundaries would overwrite {named.text()}")
-    }
-  }
-
-  // While the table held this pipe open, the input could never end.
-  kind = io.stat(out.path())?.kind
-  if kind == :pipe and io.is_same_file("/dev/stdin", out.path()) {
-    fail mistake("--boundaries would write into standard input's pipe")
-  }
-
-  // A terminal or any other pipe can be shared, but saving over a redirected file would lose traces
-  // or warnings.
-  if kind == :file
-      and (io.is_same_file("/dev/stdin", out.path())
-        or io.is_same_file("/dev/stdout", out.path())
-        or io.is_same_file("/dev/stderr", out.path())) {
-    fail mistake("--boundaries would overwrite standard input, output or error")
-  }
-
-  refuse_unless_replaceable(out)
-}
-
-// Only an empty file or an earlier table may be replaced. A pipe or a device is just written to.
-fn refuse_unless_replaceable(out: cli.File) {
-  if io.stat(out.path())?.kind != :file { return }
-
-  var reader = io.reader(out.path())
-  is_empty = reader.fill(boundaries.heading.size) == 0
-  if not is_empty and not reader.buffered().starts_with(boundaries.heading) {
-    fail mistake("--boundaries won't replace {out.text()}, since it isn't an earlier table")
-  }
-}
-
 // Returns how many warnings it gave.
 fn run(options: Options) -> Int {
   claim never uses Stdout except [convert_traces, io.save_or_print]
@@ -233,8 +188,9 @@ fn run(options: Options) -> Int {
   axis = options.axis()
   marker = options.marker()
   survey = options.read_survey()
+  boundaries_guard.check_apart_from_segy(options)
   var segy_job = open_segy(options, axis)
-  if options.boundaries is some(out) { refuse_to_overwrite(options, out) }
+  boundaries_guard.check_destination(options)
   warn_of(survey.warnings)
 
   var about_traces: Size = 0
@@ -251,7 +207,7 @@ fn run(options: Options) -> Int {
       )
 
       // The file is replaced next, and something else may have been put there during the run.
-      refuse_unless_replaceable(out)
+      boundaries_guard.check_replaceable(out)
     })
   } else {
     about_traces =

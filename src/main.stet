@@ -6,6 +6,7 @@ import io
 import system
 import ./boundaries
 import ./boundaries_guard
+import ./depths { WholeAxis }
 import ./empty { Marker }
 import ./grid { Grid }
 import ./input { Mistake, mistake }
@@ -26,7 +27,7 @@ fn name_of(file: cli.FileOrDash?) -> Text { file?.file()?.text() else "standard 
 data SegyJob { reader: segy_input.Reader, output_axis: segy_output.Axis? }
 
 // Reads SEG-Y as far as its first trace. Returns none if the input is text.
-fn open_segy(options: Options, axis: DepthAxis) -> SegyJob? {
+fn open_segy(options: Options, axis: WholeAxis) -> SegyJob? {
   claim if succeeds { (result is none) == (options.input_form is :text) }
   claim if succeeds {
     (result?.output_axis is none) == (options.output_form is :text)
@@ -36,7 +37,7 @@ fn open_segy(options: Options, axis: DepthAxis) -> SegyJob? {
 
   if options.input_form is :text { return none }
 
-  output_axis = if options.output_form is :segy { some(segy_output.check_axis(axis)) } else { none }
+  output_axis = if options.output_form is :segy { some(depths.check_for_segy(axis)) } else { none }
   xy_bytes = options.position_bytes()
   stream = io.reader_or_stdin(options.traces?.path())
   reader = segy_input.Reader.open(stream, xy_bytes) catch Mistake(e) {
@@ -95,9 +96,9 @@ fn convert_traces(
 
   // So is each trace of SEG-Y, and only the file's headers come before them.
   claim before Stdout.write(bytes) {
-    if old segy_job is some(job) and job.output_axis is some(depths) {
+    if old segy_job is some(job) and job.output_axis is some(segy_depths) {
       if Stdout.write.calls.size == 0 {
-        segy_output.are_headers_for(bytes, job.reader.headers, depths)
+        segy_output.are_headers_for(bytes, job.reader.headers, segy_depths)
       } else {
         last segy.Layout.read_trace(_, header, _, _) returned trace
           and segy_output.is_in_depth(
@@ -105,7 +106,7 @@ fn convert_traces(
             header,
             trace.recording,
             survey.stack_at(trace.position),
-            depths,
+            segy_depths,
             marker,
           )
       }
@@ -133,8 +134,8 @@ fn convert_traces(
   positions_matter = survey.can_vary()
   var tally = Tally.new("trace", survey.grid)
   io.with_stdout(print => {
-    if segy_axis is some(depths) and segy_job is some(job) {
-      print(segy_output.file_headers(job.reader.headers, depths))
+    if segy_axis is some(segy_depths) and segy_job is some(job) {
+      print(segy_output.file_headers(job.reader.headers, segy_depths))
     }
 
     each_trace(file, edit segy_job, (trace, origin) => {
@@ -142,8 +143,8 @@ fn convert_traces(
       if origin is :line_without_feed { tally.note_cut_off(trace.id) }
       if origin is :segy(_) and positions_matter { tally.note_segy_position(trace.position) }
       stack = survey.stack_at(trace.position)
-      (bytes, is_coarse) = if segy_axis is some(depths) and origin is :segy(header) {
-        segy_output.in_depth(header, trace.recording, stack, depths, marker)
+      (bytes, is_coarse) = if segy_axis is some(segy_depths) and origin is :segy(header) {
+        segy_output.in_depth(header, trace.recording, stack, segy_depths, marker)
       } else {
         (line, is_line_coarse) = trace.in_depth(stack, axis, marker)
         (line.into_bytes(), is_line_coarse)
@@ -185,7 +186,7 @@ fn run(options: Options) -> Int {
   // Traces get a marker exactly when --empty is given.
   claim before convert_traces(marker: used) { (used is none) == (options.empty is none) }
 
-  axis = options.axis()
+  axis = depths.read(options)
   marker = options.marker()
   survey = options.read_survey()
   boundaries_guard.check_apart_from_segy(options)

@@ -4,9 +4,7 @@ import io
 import ./empty { Marker }
 import ./grid { Grid }
 import ./input { mistake }
-import ./resample { DepthAxis, max_depths }
 import ./segy { XyByte, XyBytes }
-import ./segy_output
 import ./survey { Survey }
 import ./wells
 
@@ -45,33 +43,6 @@ pub Options is cli.Cli {
   output_form as "--out"
   xy_bytes as "--xy-bytes X,Y"
   empty as "--empty NUMBER"
-}
-
-pub fn Options.axis(self) -> DepthAxis {
-  first = input.read_depth("--from", @from)
-  step = input.read_depth("--step", @step)
-  limit = input.read_depth("--to", @to)
-  if step == 0 { fail mistake("--step must be at least 0.001 m") }
-  @refuse_to_round("--step", @step, segy_output.step_rule)
-  @refuse_to_round("--from", @from, segy_output.from_rule)
-  if limit < first { fail mistake("--to is above --from") }
-
-  count = (limit - first) / step + 1
-  if count > max_depths {
-    fail mistake(
-      "--from, --to and --step ask for {count.with_commas()} depths, "
-        + "and the limit is {max_depths.with_commas()}"
-    )
-  }
-
-  DepthAxis { first, step, limit }
-}
-
-// A depth is read to the nearest millimeter, so only an option's text can show a finer part.
-fn Options.refuse_to_round(self, name: Str, meters: Str, segy_rule: Str) {
-  if input.is_whole_mm(meters) { return }
-  if @output_form is :segy { fail mistake(segy_rule) }
-  fail mistake("{name} must be a whole number of millimeters")
 }
 
 pub fn Options.marker(self) -> Marker? { empty.read_marker(try @empty) }

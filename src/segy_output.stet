@@ -1,54 +1,27 @@
 // Writes SEG-Y in depth, under the input's own headers.
 import ./empty { Marker }
-import ./input { mistake }
 import ./resample { DepthAxis, Recording, is_recorded }
 import ./samples { Format }
 import ./segy { TraceHeader, file_header_size }
 import ./stack { Stack }
-import ./units { depth_per_mm }
+import ./units { depth_per_meter, depth_per_mm }
 
 // Many readers take a header's two bytes as signed.
-const max_field = 32_767
+pub const max_field = 32_767
 
-const depth_per_meter = 1000 * depth_per_mm
 const meters_code = 1
 const empty_bits: u32 = 0x7fc0_0000
 
-pub const step_rule =
-  "with --out segy, --step must be a whole number of millimeters, up to 32.767 m"
-
-pub const from_rule = "with --out segy, --from must be a whole number of meters, up to 32,767"
-
 pub type Axis = DepthAxis where can_describe(it)
 
-// Whether the headers can say exactly what these depths are.
-fn can_describe(axis: DepthAxis) -> Bool {
+// Whether the headers can say exactly what these depths are. `depths.check_for_segy` is proved
+// against this, so it spells out its own limits.
+pub fn can_describe(axis: DepthAxis) -> Bool {
   axis.step % depth_per_mm == 0
     and axis.step <= 32_767 * depth_per_mm
     and axis.first % (1000 * depth_per_mm) == 0
     and axis.first <= 32_767_000 * depth_per_mm
     and axis.count() <= 32_767
-}
-
-pub fn check_axis(axis: DepthAxis) -> Axis {
-  claim succeeds == can_describe(axis)
-
-  if axis.step % depth_per_mm != 0 or axis.step / depth_per_mm > max_field {
-    fail mistake(step_rule)
-  }
-
-  if axis.first % depth_per_meter != 0 or axis.first / depth_per_meter > max_field {
-    fail mistake(from_rule)
-  }
-
-  if axis.count() > max_field {
-    fail mistake(
-      "--out segy holds up to 32,767 depths, not {axis.count().with_commas()}, "
-        + "so use a larger --step or a smaller --to"
-    )
-  }
-
-  axis
 }
 
 // Whether the two bytes that begin at `at`, counting from 1, hold this number.

@@ -19,6 +19,7 @@ pub type GridSpeed = Int where 10_000 <= it <= max_speed / 2
 pub type Depth = Int where 0 <= it <= max_time * max_speed
 
 pub const depth_per_mm = 2_000_000_000
+pub const depth_per_meter = 1000 * depth_per_mm
 
 // A length in millimeters, up to the greatest Depth.
 pub type Distance = Int where 0 <= it <= max_time * max_speed / depth_per_mm

@@ -143,15 +143,14 @@ fn convert_traces(
       if origin is :line_without_feed { tally.note_cut_off(trace.id) }
       if origin is :segy(_) and positions_matter { tally.note_segy_position(trace.position) }
       stack = survey.stack_at(trace.position)
-      (bytes, is_coarse) = if segy_axis is some(segy_depths) and origin is :segy(header) {
-        segy_output.in_depth(header, trace.recording, stack, segy_depths, marker)
+      stretched = resample.stretch(trace.recording, stack, axis, marker)
+      if stretched.is_coarse { tally.note_coarse(trace.id) }
+      if segy_axis is some(segy_depths) and origin is :segy(header) {
+        print(segy_output.depth_trace(header, segy_depths, stretched.samples))
       } else {
-        (line, is_line_coarse) = trace.in_depth(stack, axis, marker)
-        (line.into_bytes(), is_line_coarse)
+        print(traces.depth_line(trace, axis, stretched.samples))
       }
 
-      if is_coarse { tally.note_coarse(trace.id) }
-      print(bytes)
       note(trace, survey.grid, stack)
     })
   }) catch e {

@@ -1,4 +1,5 @@
 // Stretches one recording from even times to even depths.
+import ./empty { Marker }
 import ./stack { Stack, depth_grows }
 import ./units { Depth, Time, max_time }
 
@@ -21,11 +22,30 @@ pub fn DepthAxis.count(self) -> Int {
   (@limit - @first) / @step + 1
 }
 
-// `samples` has the strength at each depth of the axis, or none where nothing was recorded.
+// `samples` has the strength at each depth of the axis, or none where that's left empty.
 // `is_coarse` says that two neighbors are far enough apart in time to lose an echo between them.
 pub data Resampled { samples: List<F32?>, is_coarse: Bool }
 
-pub fn resample(recording: Recording, stack: Stack, axis: DepthAxis) -> Resampled {
+// Returns the samples that are written for a recording, in either form. A depth that it doesn't
+// cover gets the marker, if there is one, and no other depth does.
+pub fn stretch(recording: Recording, stack: Stack, axis: DepthAxis, marker: Marker?) -> Resampled {
+  claim result.samples.size == axis.count()
+  claim every i, sample in result.samples {
+    if is_recorded(recording, stack, axis.first + i * axis.step) {
+      sample is some(strength) and strength != marker
+    } else {
+      sample?.bits() == marker?.bits()
+    }
+  }
+
+  claim result.is_coarse == has_gap(recording, stack, axis, axis.count())
+
+  var resampled = resample(recording, stack, axis)
+  if marker is some(number) { empty.mark(edit resampled.samples, number) }
+  resampled
+}
+
+fn resample(recording: Recording, stack: Stack, axis: DepthAxis) -> Resampled {
   claim result.samples.size == axis.count()
   claim every i in 0..result.samples.size {
     (result.samples[i] is not none) == is_recorded(recording, stack, axis.first + i * axis.step)

@@ -84,24 +84,8 @@ pub spec fn is_in_depth(
     }
 }
 
-// Returns the bytes for this trace, stretched through the stack, and whether the axis is too coarse
-// for it.
-pub fn in_depth(
-  header: TraceHeader,
-  recording: Recording,
-  stack: Stack,
-  axis: Axis,
-  marker: Marker?,
-) -> (List<u8>, Bool) {
-  claim is_in_depth(result.0, header, recording, stack, axis, marker)
-  claim result.1 == resample.has_gap(recording, stack, axis, axis.count())
-
-  var resampled = resample.resample(recording, stack, axis)
-  if marker is some(number) { empty.mark(edit resampled.samples, number) }
-  (depth_trace(header, axis, resampled.samples), resampled.is_coarse)
-}
-
-fn depth_trace(header: TraceHeader, axis: Axis, strengths: [F32?]) -> List<u8> {
+// The bytes that are written for a trace, with its samples in depth.
+pub fn depth_trace(header: TraceHeader, axis: Axis, strengths: [F32?]) -> List<u8> {
   claim result.size == 240 + 4 * strengths.size and starts_with_header(result, header, axis)
   claim every i, strength in strengths {
     result.be32(240 + 4 * i) == (strength?.bits() else 0x7fc0_0000)

@@ -13,7 +13,8 @@ const to_450_m = DepthAxis { first: 0, step: 7 * meter, limit: 450 * meter }
 
 fn converted(survey: Survey, line: Str, axis: DepthAxis = to_450_m) -> Text {
   trace = traces.read(line)
-  trace.in_depth(survey.stack_at(trace.position), axis, none).0
+  stretched = resample.stretch(trace.recording, survey.stack_at(trace.position), axis, none)
+  traces.depth_line(trace, axis, stretched.samples)
 }
 
 fn without_wells(ground: Ground) -> Survey { Survey.new(grid.read(ground.text()), [], 0) }

@@ -107,18 +107,6 @@ pub spec fn is_in_depth(
     }
 }
 
-// Returns the line for this trace, stretched through the stack, and whether the axis is too coarse
-// for it.
-pub fn Trace.in_depth(self, stack: Stack, axis: DepthAxis, marker: Marker?) -> (Text, Bool) {
-  claim is_in_depth(result.0, self, stack, axis, marker)
-  claim result.0.count_of('\n') == @header.count_of('\n') + 1
-  claim result.1 == resample.has_gap(@recording, stack, axis, axis.count())
-
-  var resampled = resample.resample(@recording, stack, axis)
-  if marker is some(number) { empty.mark(edit resampled.samples, number) }
-  (depth_line(self, axis, resampled.samples), resampled.is_coarse)
-}
-
 // Whether there's a cell for each sample after the first five, which is empty if the sample is
 // none.
 spec fn has_samples(cells: [[u8]], samples: [F32?]) -> Bool {
@@ -126,7 +114,8 @@ spec fn has_samples(cells: [[u8]], samples: [F32?]) -> Bool {
     and every i in 0..samples.size { (cells[5 + i].size == 0) == (samples[i] is none) }
 }
 
-fn depth_line(trace: Trace, axis: DepthAxis, samples: [F32?]) -> Text {
+// The line that's printed for a trace, with its samples in depth.
+pub fn depth_line(trace: Trace, axis: DepthAxis, samples: [F32?]) -> Text {
   spec heading = trace.header.parts(',')
     + [units.depth_text(axis.first).bytes, units.depth_text(axis.step).bytes]
   claim result.starts_with(trace.header)

@@ -18,8 +18,8 @@ import ./segy_output
 import ./stack { Stack }
 import ./survey { Survey }
 import ./text_input
+import ./trace_warnings { TraceTally }
 import ./traces { Trace }
-import ./warnings { Tally }
 
 fn name_of(file: cli.FileOrDash?) -> Text { file?.file()?.text() else "standard input" }
 
@@ -127,21 +127,19 @@ fn convert_traces(
 
   // Even if the run fails, the tally's warnings are given after the last trace that was printed.
   claim after Stdout.write(_) returned _ {
-    any Tally.lines(_) returned lines { are_given(lines) }
+    any TraceTally.lines(_) returned lines { are_given(lines) }
   } except [note]
 
   segy_axis = segy_job?.output_axis
-  positions_matter = survey.can_vary()
-  var tally = Tally.new("trace", survey.grid)
+  var tally = TraceTally.new(survey, is_from_segy: segy_job is not none)
   io.with_stdout(print => {
     if segy_axis is some(segy_depths) and segy_job is some(job) {
       print(segy_output.file_headers(job.reader.headers, segy_depths))
     }
 
     each_trace(file, edit segy_job, (trace, origin) => {
-      tally.inspect(trace.position, trace.id)
+      tally.inspect(trace)
       if origin is :line_without_feed { tally.note_cut_off(trace.id) }
-      if origin is :segy(_) and positions_matter { tally.note_segy_position(trace.position) }
       stack = survey.stack_at(trace.position)
       stretched = resample.stretch(trace.recording, stack, axis, marker)
       if stretched.is_coarse { tally.note_coarse(trace.id) }

@@ -6,7 +6,7 @@ import ./stack { Layer }
 import ./units { Position, Time }
 
 data Crossed { count: Int, worst: Time, worst_place: Text }
-data Places { count: Int, first_place: Text }
+pub data Places { count: Int, first_place: Text }
 
 // `noun` says what the places are, such as "trace". `crossed` is keyed by the upper and lower
 // layer.
@@ -15,9 +15,6 @@ pub type Tally {
   grid: read Grid,
   crossed: Map<(Int, Int), Crossed> = Map(),
   outside: Places? = none,
-  coarse: Places? = none,  // the traces that the output's step is too coarse for
-  cut_off: Text? = none,   // the trace whose line had no line feed
-  at_zero: Int? = 0,       // how many SEG-Y positions were noted, or none once one isn't (0, 0)
 }
   claim every pair, _ in @crossed { 0 <= pair.0 < pair.1 < @grid.names.size }
 
@@ -60,14 +57,14 @@ pub fn Tally.inspect(edit self, position: Position, place: Str) {
   }
 }
 
-spec fn has_one_more(now: Places?, was: Places?, place: [u8]) -> Bool {
+pub spec fn has_one_more(now: Places?, was: Places?, place: [u8]) -> Bool {
   now is some(after) and match was {
     some(earlier) => after.count == earlier.count + 1 and after.first_place == earlier.first_place
     none => after.count == 1 and after.first_place == place
   }
 }
 
-fn count_place(edit places: Places?, place: Str) {
+pub fn count_place(edit places: Places?, place: Str) {
   claim has_one_more(places, old places, place)
 
   if edit places is some(seen) {
@@ -135,30 +132,9 @@ spec fn overlap_of(pair: (Int, Int), column: [Layer], lower: Int, count: Int) ->
   }
 }
 
-pub fn Tally.note_coarse(edit self, trace: Str) {
-  claim has_one_more(@coarse, old @coarse, trace)
-
-  count_place(edit @coarse, trace)
-}
-
-pub fn Tally.note_cut_off(edit self, trace: Str) { @cut_off = trace }
-
-// The bytes that a SEG-Y header doesn't use are 0, so reading the wrong ones tends to give (0, 0).
-pub fn Tally.note_segy_position(edit self, position: Position) {
-  if position != Position { x: 0, y: 0 } { @at_zero = none }
-  if edit @at_zero is some(count) { count += 1 }
-}
-
 pub fn Tally.lines(self) -> List<Text> {
-  claim result.size
-    == @crossed.size
-      + one_if(@outside is not none)
-      + one_if(@coarse is not none)
-      + one_if(@cut_off is not none)
-      + one_if(@at_zero is some(count) and count >= 2)
-  claim every pair, _ in @crossed {
-    tells_of_crossing(result, @grid.names[pair.0], @grid.names[pair.1])
-  }
+  claim result.size == @line_count()
+  claim @is_told_in(result)
 
   var lines = List<Text>()
   for (upper, lower), seen in @crossed {
@@ -175,30 +151,19 @@ pub fn Tally.lines(self) -> List<Text> {
     )
   }
 
-  if @coarse is some(coarse) {
-    lines.push(
-      "echoes may have been lost between the output's depths in {@counted(coarse.count)}, "
-        + "starting with {coarse.first_place}, so use a smaller --step"
-    )
-  }
-
-  if @cut_off is some(trace) {
-    lines.push(
-      "the input may have been cut off, since its last trace, {trace}, doesn't end with a line break"
-    )
-  }
-
-  if @at_zero is some(count) and count >= 2 {
-    lines.push(
-      "all {@counted(count)} are at (0, 0), so x and y may be at other bytes of their headers, "
-        + "which --xy-bytes can name"
-    )
-  }
-
   lines
 }
 
-spec fn one_if(condition: Bool) -> Int {
+pub spec fn Tally.line_count(self) -> Int { @crossed.size + one_if(@outside is not none) }
+
+// Whether each pair of tops that has crossed has a warning among these lines.
+pub spec fn Tally.is_told_in(self, lines: [Text]) -> Bool {
+  every pair, _ in @crossed {
+    tells_of_crossing(lines, @grid.names[pair.0], @grid.names[pair.1])
+  }
+}
+
+pub spec fn one_if(condition: Bool) -> Int {
   if condition { 1 } else { 0 }
 }
 
@@ -208,7 +173,7 @@ spec fn tells_of_crossing(lines: [Text], upper: Str, lower: Str) -> Bool {
   }
 }
 
-fn Tally.counted(self, count: Int) -> Text { count.with_noun(@noun, "{@noun}s") }
+pub fn Tally.counted(self, count: Int) -> Text { count.with_noun(@noun, "{@noun}s") }
 
 // Whether each pair of tops that cross anywhere, even between nodes, has a warning.
 pub spec fn tells_of_every_crossing(lines: [Text], layers: Grid) -> Bool {

@@ -3,13 +3,13 @@ must only panic explicitly
 
 import cli
 import io
-import system
 import ./boundaries
 import ./boundaries_guard
 import ./depths { WholeAxis }
 import ./empty { Marker }
 import ./grid { Grid }
 import ./input { Mistake, mistake }
+import ./messages { are_given, report, warn_of }
 import ./options { Options }
 import ./resample { DepthAxis }
 import ./segy { TraceHeader }
@@ -167,12 +167,6 @@ spec fn is_all_segy_printed(has_headers: Bool) -> Bool {
   Stdout.write.calls.size == segy.Layout.read_trace.calls.size + if has_headers { 1 } else { 0 }
 }
 
-spec fn are_given(lines: [Text]) -> Bool {
-  every warning in lines {
-    any warn(told) returned _ { told == warning }
-  }
-}
-
 // Returns how many warnings it gave.
 fn run(options: Options) -> Int {
   claim never uses Stdout except [convert_traces, io.save_or_print]
@@ -214,16 +208,6 @@ fn run(options: Options) -> Int {
 
   survey.warnings.size + about_traces
 }
-
-fn warn_of(lines: [Text]) {
-  claim are_given(lines)
-
-  for warning in lines { warn(warning) }
-}
-
-fn warn(warning: Str) { report("warning: {warning}") }
-
-fn report(message: Str) { Log.line("time2depth: {system.unquoted_line(message)}") }
 
 fn main() -> u8 {
   options = cli.read<Options>("time2depth", reject_repeats: true) catch e { return cli.report(e) }

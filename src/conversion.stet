@@ -14,7 +14,7 @@ import ./segy_input
 import ./segy_output
 import ./stack { Stack }
 import ./survey { Survey }
-import ./text_input
+import ./text_input { TraceLine }
 import ./trace_warnings { TraceTally }
 import ./traces { Trace }
 
@@ -60,8 +60,6 @@ pub fn convert_traces(
   edit route: Route,
   note: fn(Trace, Grid, Stack) fails io.Error,
 ) -> Size {
-  proved require if route is :segy_to_segy(_, checked) { checked == job.axis }
-
   spec reads_segy = (old route) is not :text_to_text
   spec writes_segy = (old route) is :segy_to_segy(_, _)
 
@@ -125,32 +123,7 @@ pub fn convert_traces(
   } except [note]
 
   var tally = TraceTally.new(job.survey, is_from_segy: route is not :text_to_text)
-  io.with_stdout(print => {
-    match edit route {
-      :text_to_text => {
-        var reader = text_input.Reader.new(io.reader_or_stdin(job.file?.path()))
-        while reader.read_trace() is some(line) {
-          if not line.has_line_feed { tally.note_cut_off(line.trace.id) }
-          (stack, samples) = job.stretch(line.trace, edit tally)
-          print(traces.depth_line(line.trace, job.axis, samples))
-          note(line.trace, job.survey.grid, stack)
-        }
-      }
-      :segy_to_text(reader) => while reader.read_trace() is some((trace, _)) {
-        (stack, samples) = job.stretch(trace, edit tally)
-        print(traces.depth_line(trace, job.axis, samples))
-        note(trace, job.survey.grid, stack)
-      }
-      :segy_to_segy(reader, segy_axis) => {
-        print(segy_output.file_headers(reader.headers, segy_axis))
-        while reader.read_trace() is some((trace, header)) {
-          (stack, samples) = job.stretch(trace, edit tally)
-          print(segy_output.depth_trace(header, segy_axis, samples))
-          note(trace, job.survey.grid, stack)
-        }
-      }
-    }
-  }) catch e {
+  io.with_stdout(print => job.print_traces(edit route, edit tally, print, note)) catch e {
     warn_of(tally.lines())
     match e {
       Mistake(found) => fail found.in_file(name_of(job.file))
@@ -158,16 +131,55 @@ pub fn convert_traces(
     }
   }
 
+  prove if reads_segy and not writes_segy { is_all_segy_printed(false) }
+  prove if writes_segy { is_all_segy_printed(true) }
+
   lines = tally.lines()
   warn_of(lines)
   lines.size
 }
 
+fn Job.print_traces(
+  self,
+  edit route: Route,
+  edit tally: TraceTally,
+  print: fn([u8]) fails io.Error,
+  note: fn(Trace, Grid, Stack) fails io.Error,
+) {
+  match edit route {
+    :text_to_text => {
+      var reader = text_input.Reader.new(io.reader_or_stdin(@file?.path()))
+      while reader.read_trace() is some(TraceLine { trace, has_line_feed }) {
+        if not has_line_feed { tally.note_cut_off(trace.id) }
+        (stack, samples) = @stretch(trace, @axis, edit tally)
+        print(traces.depth_line(trace, @axis, samples))
+        note(trace, @survey.grid, stack)
+      }
+    }
+    :segy_to_text(reader) => while reader.read_trace() is some((trace, _)) {
+      (stack, samples) = @stretch(trace, @axis, edit tally)
+      print(traces.depth_line(trace, @axis, samples))
+      note(trace, @survey.grid, stack)
+    }
+    :segy_to_segy(reader, segy_axis) => {
+      print(segy_output.file_headers(reader.headers, segy_axis))
+      spec checked = segy_axis
+      while reader.read_trace() is some((trace, header)) {
+        invariant segy_axis == checked
+
+        (stack, samples) = @stretch(trace, segy_axis, edit tally)
+        print(segy_output.depth_trace(header, segy_axis, samples))
+        note(trace, @survey.grid, stack)
+      }
+    }
+  }
+}
+
 // Returns the layers under a trace and its samples in depth, and tallies what's doubtful about it.
-fn Job.stretch(self, trace: Trace, edit tally: TraceTally) -> (Stack, List<F32?>) {
+fn Job.stretch(self, trace: Trace, axis: DepthAxis, edit tally: TraceTally) -> (Stack, List<F32?>) {
   tally.inspect(trace)
   stack = @survey.stack_at(trace.position)
-  stretched = resample.stretch(trace.recording, stack, @axis, @marker)
+  stretched = resample.stretch(trace.recording, stack, axis, @marker)
   if stretched.is_coarse { tally.note_coarse(trace.id) }
   (stack, stretched.samples)
 }

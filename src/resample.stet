@@ -26,18 +26,27 @@ pub fn DepthAxis.count(self) -> Int {
 // `is_coarse` says that two neighbors are far enough apart in time to lose an echo between them.
 pub data Resampled { samples: List<F32?>, is_coarse: Bool }
 
-// Returns the samples that are written for a recording, in either form. A depth that it doesn't
-// cover gets the marker, if there is one, and no other depth does.
-pub fn stretch(recording: Recording, stack: Stack, axis: DepthAxis, marker: Marker?) -> Resampled {
-  claim result.samples.size == axis.count()
-  claim every i, sample in result.samples {
+// Whether there's a sample for each depth. One that the recording doesn't cover is the marker, or
+// is none if there's no marker, and no other sample is either of those.
+pub spec fn are_samples_for(
+  samples: [F32?],
+  recording: Recording,
+  stack: Stack,
+  axis: DepthAxis,
+  marker: Marker?,
+) -> Bool {
+  samples.size == axis.count() and every i, sample in samples {
     if is_recorded(recording, stack, axis.first + i * axis.step) {
       sample is some(strength) and strength != marker
     } else {
       sample?.bits() == marker?.bits()
     }
   }
+}
 
+// Returns the samples that are written for a recording, in either form.
+pub fn stretch(recording: Recording, stack: Stack, axis: DepthAxis, marker: Marker?) -> Resampled {
+  claim are_samples_for(result.samples, recording, stack, axis, marker)
   claim result.is_coarse == has_gap(recording, stack, axis, axis.count())
 
   var resampled = resample(recording, stack, axis)

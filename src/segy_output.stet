@@ -1,6 +1,6 @@
 // Writes SEG-Y in depth, under the input's own headers.
 import ./empty { Marker }
-import ./resample { DepthAxis, Recording, is_recorded }
+import ./resample { DepthAxis, Recording, are_samples_for, is_recorded }
 import ./samples { Format }
 import ./segy { TraceHeader, file_header_size }
 import ./stack { Stack }
@@ -89,6 +89,12 @@ pub fn depth_trace(header: TraceHeader, axis: Axis, strengths: [F32?]) -> List<u
   claim result.size == 240 + 4 * strengths.size and starts_with_header(result, header, axis)
   claim every i, strength in strengths {
     result.be32(240 + 4 * i) == (strength?.bits() else 0x7fc0_0000)
+  }
+
+  claim every recording: Recording, stack: Stack, marker: Marker? {
+    if are_samples_for(strengths, recording, stack, axis, marker) {
+      is_in_depth(result, header, recording, stack, axis, marker)
+    }
   }
 
   var bytes = copy header

@@ -1,7 +1,7 @@
 // The text of a trace, which is one line: id,x,y,start,step, and then its samples.
 import ./empty { Marker }
 import ./input { Mistake, mistake }
-import ./resample { DepthAxis, Recording, is_recorded }
+import ./resample { DepthAxis, Recording, are_samples_for, is_recorded }
 import ./stack { Stack }
 import ./units { Position, Time, max_time, thousandths_text }
 
@@ -121,6 +121,11 @@ pub fn depth_line(trace: Trace, axis: DepthAxis, samples: [F32?]) -> Text {
   claim result.starts_with(trace.header)
   claim has_samples(cells_of(result), samples) and cells_of(result)[..5] == heading
   claim result.count_of('\n') == trace.header.count_of('\n') + 1
+  claim every stack: Stack, marker: Marker? {
+    if are_samples_for(samples, trace.recording, stack, axis, marker) {
+      is_in_depth(result, trace, stack, axis, marker)
+    }
+  }
 
   var line = "{trace.header},{units.depth_text(axis.first)},{units.depth_text(axis.step)}"
   for done, sample in samples {

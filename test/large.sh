@@ -2,6 +2,7 @@
 # Converts a large survey and one very long trace, also to the most depths that are allowed, and
 # checks the shape of what comes out.
 set -eu
+. "$(dirname "$0")/helpers.sh"
 
 # 101 by 101 nodes with 10 layers, of which one thins to nothing, and 100 wells.
 awk 'BEGIN {
@@ -22,12 +23,10 @@ awk 'BEGIN {
 }' > traces.csv
 
 # In the top layer, 8 m takes about 10 ms, which is too coarse for every trace.
-code=0
-"$PROGRAM" --grid grid.csv --wells wells.csv --radius 2000 --step 8 --to 8000 traces.csv \
-  > out.csv 2> err || code=$?
-[ "$code" = 1 ]
+catch_exit "$PROGRAM" --grid grid.csv --wells wells.csv --radius 2000 --step 8 --to 8000 \
+  traces.csv > out.csv 2> err
+expect_exit 1 'in 20,000 traces, starting with T0, so use a smaller --step'
 [ "$(wc -l < err)" -eq 1 ]
-grep -q 'in 20,000 traces, starting with T0, so use a smaller --step' err
 awk -F, 'NF != 5 + 1001 || $1 != "T" (NR - 1) || $6 == "" || $NF != "" { exit 1 }
   END { exit NR != 20000 }' out.csv
 

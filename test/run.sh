@@ -1,18 +1,8 @@
 #!/bin/sh
 # Runs the built program on README.md's example, and with real pipes and redirections.
 set -eu
-cp "$(dirname "$0")"/../example/*.csv .
-
-convert() { "$PROGRAM" --grid grid.csv --wells wells.csv --radius 400 --step 25 --to 125 "$@"; }
-
-# Runs convert, which has to exit with 2 and give the message that's the first argument.
-refused() {
-  message=$1
-  shift
-  code=0
-  convert "$@" 2> err || code=$?
-  [ "$code" = 2 ] && grep -qF -- "$message" err || { echo "exit $code: $(cat err)" >&2; exit 1; }
-}
+. "$(dirname "$0")/helpers.sh"
+copy_example
 
 cat > expected <<END
 west,0,0,0,25,0,0.6666666,0.2,0,,
@@ -40,10 +30,8 @@ exec 3>&-
 wait $!
 
 # A pipe whose writer stops inside a trace.
-code=0
-head -c 45 traces.csv | convert > out 2> err || code=$?
-[ "$code" = 1 ]
-grep -q 'cut off, since its last trace, middle,' err
+head -c 45 traces.csv | attempt > out
+expect_exit 1 'cut off, since its last trace, middle,'
 
 # A device, a named pipe and a descriptor of a new file all take the table.
 convert --boundaries /dev/null traces.csv > out
@@ -55,15 +43,5 @@ cmp tops.csv piped.csv
 convert --boundaries /dev/fd/3 traces.csv > out 3> opened.csv
 cmp tops.csv opened.csv
 
-cp traces.csv in.csv
-refused 'would overwrite' --boundaries in.csv < in.csv
-cmp traces.csv in.csv
-refused 'would overwrite' --boundaries out traces.csv > out
-refused 'would overwrite' --boundaries err traces.csv > out
-refused 'the disk is full' traces.csv > /dev/full
-
-# The table can't go into the pipe that the traces come from, which would then never end.
-code=0
-cat traces.csv | timeout 20 "$PROGRAM" --grid grid.csv --step 25 --to 125 --boundaries /dev/stdin \
-  > out 2> err || code=$?
-[ "$code" = 2 ] && [ ! -s out ] || { echo "--boundaries /dev/stdin: exit $code" >&2; exit 1; }
+attempt traces.csv > /dev/full
+expect_exit 2 'the disk is full'

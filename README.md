@@ -1,27 +1,77 @@
 # time2depth
 
-Stretches seismic traces from echo time to depth, one at a time, through rock layers whose
-thickness and sound speed vary across the survey. Nearby wells adjust the result.
+A seismic survey sends sound into the ground and records its echoes. The result is a set of
+*traces*, each a list of echo strengths over time at one position on the surface. So seismic
+interpreters see the rock layers as echo times, while drillers need to know their depths in meters.
 
-Build it with `stet build -o tmp/time2depth`, and then try the example:
+time2depth is a command that interpreters run to turn one into the other. You give it the traces,
+and a small grid that says where each layer begins and how fast sound travels in it. It writes the
+same traces at evenly spaced depths. Wells, where the layers' true depths are known, can correct
+the result near them.
 
+## An example
+The folder example/ has a small survey. Its traces.csv has three traces:
+
+    west,0,0,0,20,0,0,1,0,0
+    middle,500,0,0,20,0,0.5,0.5,0,0
+    east,1000,0,0,20,0,1,0,-1,0
+
+Each line gives an id, x and y in meters, the first sample's time and the time between samples in
+ms, and then the samples. So `west` has samples at 0, 20, 40, 60 and 80 ms, and one echo, at 40 ms.
+
+grid.csv gives each layer's *top*, which is the echo time at which it begins, and its speed in m/s:
+
+    x,y,layer,top_ms,speed
+    0,0,sea,0,1500
+    0,0,chalk,40,4000
+    0,0,shale,40,2500
+    1000,0,sea,0,1500
+    1000,0,chalk,20,4000
+    1000,0,shale,60,3000
+
+This grid has two positions, or *nodes*. The chalk is a wedge, which is 40 ms thick at x = 1000 and
+thins to nothing at x = 0. wells.csv has one well, which met the shale at 100 m, where the grid
+alone would put it at 95 m:
+
+    well,x,y,layer,top_m
+    Anna-1,1000,0,chalk,15
+    Anna-1,1000,0,shale,100
+
+Starting at the project's top, these commands build the program, and ask for a sample every 25 m
+down to 125 m. The well corrects the traces within 400 m of it.
+
+    stet build -o tmp/time2depth
     cd example
     ../tmp/time2depth --grid grid.csv --wells wells.csv --radius 400 --step 25 --to 125 traces.csv
 
-which prints
+The last command prints:
 
     west,0,0,0,25,0,0.6666666,0.2,0,,
     middle,500,0,0,25,0,0.5,0.40625,0.022727275,0,
     east,1000,0,0,25,0,0.7647059,0.1764706,-0.4117647,-1,-0.1666667
 
-With no file, it reads traces from standard input. The output's depths go from `--from`, or 0, to
-`--to`, every `--step` meters, and a request for more than 10,000,000 of them is refused. The exit
-code is 0 if all went well, 1 if every trace that was read is converted but there are warnings on
-standard error, and 2 if the output is missing or incomplete. Any higher code also means that it's
-incomplete, such as 141 if its reader went away, or 102 if memory ran out.
+Each line keeps its id, x and y. Next come the first depth and the step in meters, and then the echo
+strengths at 0, 25, 50, 75, 100 and 125 m. The echo in `west` took 40 ms to go down through the sea
+and back, so it's at 30 m, and shows mostly in the sample for 25 m. That recording ends at 80 m, so
+its last two cells are empty.
 
-`--step` and `--from` are never rounded. One that isn't a whole number of millimeters, such as
-0.3048 for a foot, is refused. So is an option that's given twice, even with the same value.
+## Running it
+If you name no file, the program reads the traces from standard input. `--help` lists the options.
+An option that's given twice is refused, even with the same value.
+
+The output's depths go from `--from`, or 0, to `--to`, every `--step` meters, and a request for more
+than 10,000,000 of them is refused. `--step` and `--from` are never rounded, so one that isn't a
+whole number of millimeters, such as 0.3048 for a foot, is refused too.
+
+| Exit code | Meaning |
+|-|-|
+| 0 | All went well. |
+| 1 | Every trace that was read is converted, but there are warnings on standard error. |
+| 2 | The output is missing or incomplete. |
+| Higher | The output is incomplete. 141 means that its reader went away, and 102 that memory ran out. |
+
+One core converts about 17,000 text traces of 1,000 samples a second. Memory doesn't grow with the
+number of traces, and takes 15 to 20 bytes for each sample of one.
 
 ## The files
 Positions and depths are in meters, speeds in m/s, and times are round trips in ms. Depth 0 is the
@@ -55,8 +105,7 @@ An existing file is only replaced if it's empty or begins with that heading, eve
 Any other is refused and left untouched, as is one that can't be read, or that's an input or a
 redirected stream. The table can also go to a terminal, a device, or any pipe but standard input's.
 
-NOTES.md has the finer rules. One core converts about 17,000 traces of 1,000 samples a second.
-Memory doesn't grow with the number of traces, and takes 15 to 20 bytes for each sample of one.
+NOTES.md has the finer rules.
 
 ## SEG-Y
 `--in` and `--out` are each `text`, the default, or `segy`. `--out segy` needs `--in segy`. The
@@ -152,6 +201,19 @@ that equals it is written as the next 32-bit float toward 0, such as 9998.999 fo
 `--empty 0`, a recorded 0 is written as 1.1754944e-38, the smallest float with full precision. A
 program that rounds the values, or matches the number loosely, can't tell these apart, so for that
 choose a number far from your echoes.
+
+## Known limits
+- A grid or wells file that's cut off can pass as good, since neither needs a final line break.
+- Traces that are appended to a named file during a run are left out.
+- A signal can cut a SEG-Y trace in the output.
+- Wrong units, and the program's own output given as input, mostly get no warning. In the input,
+  `--empty`'s number is an echo like any other.
+- An echo can all but vanish at a `--step` that's just too fine for the warning. One above the first
+  depth that gets a value, or below the last, can be lost with no warning.
+- Joined text files merge two traces if the first has no final line feed and the ids are numbers.
+- A well changes the sea's speed unless it gives the seabed.
+- The wells file has no comment lines, and stray quotes can swallow a row.
+- SEG-Y's mark for a dead trace isn't read, and revision 1 written as `00 01` is read as 0.
 
 ## What's proved
 The proofs begin once the options, files and traces have been read, and end where output and

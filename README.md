@@ -216,58 +216,57 @@ choose a number far from your echoes.
 - SEG-Y's mark for a dead trace isn't read, and revision 1 written as `00 01` is read as 0.
 
 ## What's proved
-The proofs begin once the options, files and traces have been read, and end where output and
-warnings are handed over to be written. Reading, writing and the exit code are only tested, and so
-is the `--boundaries` table.
+Stet's prover has shown that these rules hold for every input. The proofs begin once the options,
+files and traces have been read, and end where output and warnings are handed over to be written.
 
 - **A later echo always maps to a greater depth,** whatever the grid and the wells say.
 - **An echo's depth** is exactly the sum of its time in each layer times that layer's speed, halved,
   so a layer with no thickness adds nothing. Going from depth to time is right to the nanosecond.
-  That each output sample has the strength of the echo at its depth is only tested.
 - **Every trace comes out.** A run that finishes writes each trace that it has read, once, with a
-  sample for each depth that was asked for.
+  sample for each of the output's depths. There are never more than 10,000,000 of those.
 - **Text output** keeps the `id,x,y` of a text trace unchanged. A sample's cell is blank exactly
-  when its depth is outside the recording, and with `--empty` none is blank. The numbers in the
-  cells are only tested, even `--empty`'s.
+  when its depth is outside the recording, and with `--empty` none is blank.
 - **SEG-Y output** is the file's headers and then only whole traces, even if bad input stops the
-  run, though a full disk can cut it anywhere. The headers change only as described above. A depth
-  outside the recording is NaN. With `--empty` it's that number instead, and no other depth is. That
-  no recorded depth is NaN, and that the values are the same as in text, are only tested.
-- **SEG-Y that's cut off.** A trace is only converted if its header and samples are all there, and a
-  run only finishes if no byte follows the last trace. Working out how many bytes the samples take,
-  and noticing a cut in the file's headers, are only tested.
-- **Lost echoes.** `--step` is judged too coarse for a trace exactly when two neighboring depths
-  that both get a value are at least two time steps apart. Otherwise, every echo between two
-  neighboring values is less than one time step from one of them. That it then counts toward that
-  value is only tested. An echo above the first value or below the last can be lost with no warning.
-- **The number of depths** is never more than 10,000,000. That just the larger requests are refused
-  is only tested.
-- **The grid.** At a node, the tops and speeds are that node's own. Elsewhere each is within 1 ns or
+  run, though a full disk or a signal can cut it anywhere. The headers change only as described
+  above. A depth outside the recording is NaN. With `--empty` it's that number instead, and no other
+  depth is.
+- **A SEG-Y trace is only converted if its header and samples are all there,** and a run only
+  finishes if no byte follows the last trace.
+- **`--step` is judged too coarse** for a trace exactly when two neighboring depths that both get a
+  value are at least two time steps apart. Otherwise, every echo between two neighboring values is
+  less than one time step from one of them.
+- **The grid's tops and speeds** at a node are that node's own. Elsewhere each is within 1 ns or
   1 mm/s of the exact blend of the four nodes around it, or of the nearest edge. Wherever a top is
   earlier than one above it, it's then moved down to that time, and no other top is moved.
-- **Crossed tops.** If two of the grid's tops cross anywhere, even between nodes, a warning names
-  both layers before the first trace is converted.
+- **If two of the grid's tops cross** anywhere, even between nodes, a warning names both layers
+  before the first trace is converted.
 - **Warnings about traces** are given after the last trace that was written, even if bad input
-  then stops the run. That no trace is missed in them, and that the counts and places in any warning
-  are right, are only tested.
+  then stops the run.
 - **Wells** change no top's echo time, and change nothing at a position that's outside all their
   radii. With up to a million wells, two more things are proved:
   - Every speed stays between half and twice the grid's, however the radii overlap.
   - At a well, each top comes out at the well's depth, or else a warning names the top and the well.
-    It's met to within 2 mm, plus 0.5 mm for each second of its echo time. That a top is only left
-    out when it doesn't fit is only tested.
-- **No crashes in the program's own code.** Every index, sum and conversion is in range, but for
+    It's met to within 2 mm, plus 0.5 mm for each second of its echo time.
+- **The program's own code can't crash.** Every index, sum and conversion is in range, but for
   counts that would take 2⁶³ steps to overflow. This leaves out the libraries, running out of
   memory, and the check under "What's checked as it runs".
 
 ## What's only tested
+These jobs are tested, and aren't proved:
+- The options and the files are read rightly. For SEG-Y, that includes working out how many bytes a
+  trace's samples take, and noticing a cut in the file's headers.
+- Only a request for more than 10,000,000 depths is refused as too large for text.
+- Each output sample has the strength of the echo at its depth, and is the same in text and SEG-Y.
+  No recorded depth is NaN, and in text an empty depth gets `--empty`'s number.
+- An echo between two values counts toward one of them, unless `--step` is too coarse.
+- A well's top is only left out when it doesn't fit.
+- The warnings miss no trace, and their counts and places are right.
+- The output is written, and the exit code and the `--boundaries` table are right.
+
 Whole runs on generated grids, wells and traces are compared with the slow model in src/model.tests.
-Those grids have 4 layers and up to 16 nodes. The comparison covers:
-- The samples' values.
-- The speeds between wells, including where radii overlap or a layer is thicker than at the well.
-- Which of a well's tops are left out.
-- The text of each warning, and the exit code.
-- Each row of `--boundaries`.
+Those grids have 4 layers and up to 16 nodes. The comparison covers the samples' values, which of a
+well's tops are left out, the text of each warning, the exit code and each row of `--boundaries`. It
+also covers the speeds between wells, even where radii overlap or a layer is thicker than at a well.
 
 Other whole runs check that:
 - Each sample between two filled depths changes the output, or else there's a warning.
@@ -284,13 +283,29 @@ Other whole runs check that:
 - The output's first depth and step are exactly `--from` and `--step`, or else the run is refused.
 - `--boundaries` replaces a file of generated bytes just if it's empty or begins with the heading.
 
-Examples and damaged input cover:
-- Reading the options and the files, and the messages for their mistakes.
-- That `--boundaries` is saved whole or not at all, and never over a named input or a redirected
-  stream.
-- That `--boundaries` never shares a file or a pipe with SEG-Y output, or a pipe with standard
-  input.
+Examples and damaged input check that:
+- Mistakes in the options and the files get the right messages, and the right one wins.
+- `--boundaries` is saved whole or not at all, and never over a named input or a redirected stream.
+- `--boundaries` never shares a file or a pipe with SEG-Y output, or a pipe with standard input.
 
 ## What's checked as it runs
 The ranges of all numbers are checked as they're read. With more than a million wells, each adjusted
 speed is checked to be at most 40,000 m/s, and the program stops if it isn't.
+
+## Working on it
+A change has to pass `stet prove --thorough`, and then `stet test --thorough --scripts`. Start
+reading at src/main.stet, which has the steps of a run in order.
+
+| Job | Modules in src/ |
+|-|-|
+| Reading the command line | options, depths, empty |
+| Finding the layers at a position | grid, wells, ties, crossing, survey |
+| Reading and writing traces | text_input, traces, segy_input, segy, samples, segy_output |
+| Going from time to depth | conversion, resample, stack |
+| Warnings and errors | warnings, trace_warnings, messages |
+| The `--boundaries` table | boundaries, boundaries_guard |
+| Numbers and their ranges | units, input |
+
+A module's tests are beside it. The tests in src/runs/ run the whole program on a simulated machine,
+and the scripts in test/ run the built program. The spec functions, `can_describe`, src/model.tests
+and src/segy_model.tests have to stay independent of the code that they check.

@@ -28,9 +28,13 @@ pub const crossed_wedge = """
 
 // An echo goes 1 m deeper each ms.
 pub const flat = "x,y,layer,top_ms,speed\n0,0,rock,0,2000\n"
+
+// The options that most commands begin with.
 pub const convert = "--grid wedge.csv --step 4 --to 24"
 pub const from_segy = "--grid flat.csv --in segy"
 pub const to_segy = "{from_segy} --out segy"
+
+// On the flat grid, `--step 4 --to 8` gives this trace back unchanged.
 pub const one_trace = "a,0,0,0,4,1,2,3\n"
 
 pub type QuarterMeters = Int where 1 <= it <= 200
@@ -38,6 +42,7 @@ pub type QuarterMeters = Int where 1 <= it <= 200
 // Like a CommandResult, for output that isn't text.
 pub data BinaryResult { exit_code: Int = 0, stdout: List<u8> = [], stderr: Text = "" }
 
+// Runs `scene` on a machine that has the tool, and the grids wedge.csv and flat.csv.
 pub fn with_tool(scene: fn()) {
   scenarios.run(main, autostart: false, files: [("wedge.csv", wedge), ("flat.csv", flat)], scene)
 }

@@ -2,13 +2,13 @@
 import server/scenarios
 import ../main { BinaryResult, run_binary, to_segy, with_tool }
 import ../segy_model {
-  big_endian, file_header, file_sampled, floats, further_headers, length_unit, numbered,
+  Entry, big_endian, file_header, file_sampled, floats, further_headers, length_unit, numbered,
   output_entries, output_header, placed, position_unit, sampled, text_header, time_scalar,
   trace_header, with_entries,
 }
 
 // Fills a header with letters, so that a byte that's lost or moved shows.
-fn lettered(size: Int, letter_a: u8, offset: Int, entries: [segy_model.Entry]) -> List<u8> {
+fn lettered(size: Int, letter_a: u8, offset: Int, entries: [Entry]) -> List<u8> {
   with_entries(List.filled_by(size, i => letter_a + u8((offset + i) % 26)), entries)
 }
 

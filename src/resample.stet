@@ -65,6 +65,7 @@ fn resample(recording: Recording, stack: Stack, axis: DepthAxis) -> Resampled {
   shallowest = stack.depth_at(recording.start)
   deepest = stack.depth_at(recording.end())
   var samples = List<F32?>(), is_coarse = false, time_above: Int? = none
+  samples.reserve(axis.count())
   for i in 0..axis.count() {
     invariant time_above == if i == 0 { none } else { read_time(recording, stack, axis, i - 1) }
     invariant is_coarse == has_gap(recording, stack, axis, i)

@@ -101,6 +101,7 @@ pub fn depth_trace(header: TraceHeader, axis: Axis, strengths: [F32?]) -> List<u
   set_field(edit bytes, segy.start_at, axis.first / depth_per_meter)
   set_field(edit bytes, segy.count_at, axis.count())
   set_field(edit bytes, segy.step_at, axis.step / depth_per_mm)
+  bytes.reserve(4 * strengths.size)
   for strength in strengths { bytes.put_be32(strength?.bits() else empty_bits) }
   bytes
 }

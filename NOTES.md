@@ -86,5 +86,5 @@
 - The file's headers, with any further ones, are read and judged before anything is printed, even
   the grid's warnings. Empty input is cut off. So is a trace that's both bad and incomplete.
 - `--xy-bytes` may overlap other fields, even those that SEG-Y output rewrites.
-- For the warning that names `--xy-bytes`, a position is judged once it's rounded to 1 mm. Any second
-  node or any well counts, even one that changes no layer.
+- For the warning that names `--xy-bytes`, a position is judged once it's rounded to 1 mm. Any
+  second node or any well counts, even one that changes no layer.

@@ -1,5 +1,5 @@
-# What the scripts share. They keep a run's standard output in the file `out`, and its standard error
-# in `err`.
+# What the scripts share. They keep a run's standard output in the file `out`, and its standard
+# error in `err`.
 
 example=$(dirname "$0")/../example
 
